@@ -1,0 +1,150 @@
+// Street ranges, county addresses, and the verdict that the ranges earn for each address.
+
+// Eighteen digits leave room in an Int to step past the end of any range.
+pub type HouseNumber = Int where 0 <= it <= 999_999_999_999_999_999
+
+// Names that were paired, in one town, have the same id.
+pub type StreetId = Size
+
+pub type Side = odd | even | both
+
+pub table Side.has(self, number: Int) -> Bool {
+  :odd  | _ => number % 2 != 0
+  :even | _ => number % 2 == 0
+  :both | _ => true
+}
+
+// The row of the routing table that a range came from, with its names as they were written there.
+pub data Origin { line: Size, street: Text, town: Text }
+
+pub data Range {
+  street: StreetId,
+  side: Side,
+  low: HouseNumber,
+  high: HouseNumber,
+  center: Text,
+  origin: Origin,
+} where low <= high
+
+// One row of the county's list. `label` is the address as it was written there.
+pub data Address { street: StreetId, number: HouseNumber, center: Text, line: Size, label: Text }
+
+pub table Verdict | label: Str {
+  agreeing        | "agreeing"
+  uncovered       | "uncovered"
+  claimed_twice   | "claimed twice"
+  misrouted       | "misrouted"
+}
+
+pub fn Range.has(self, number: Int) -> Bool {
+  claim result
+    == (@low <= number <= @high
+      and not (@side == :odd and number % 2 == 0)
+      and not (@side == :even and number % 2 != 0))
+
+  @low <= number <= @high and @side.has(number)
+}
+
+pub fn Range.covers(self, address: Address) -> Bool {
+  @street == address.street and @has(address.number)
+}
+
+pub spec fn claim_count(ranges: [Range], address: Address) -> Int {
+  ranges.count(range => range.covers(address))
+}
+
+pub spec fn wrong_claim_count(ranges: [Range], address: Address) -> Int {
+  ranges.count(range => range.covers(address) and range.center != address.center)
+}
+
+pub spec fn deserved_verdict(ranges: [Range], address: Address) -> Verdict {
+  if claim_count(ranges, address) == 0 { return :uncovered }
+  if claim_count(ranges, address) > 1 { return :claimed_twice }
+  if wrong_claim_count(ranges, address) > 0 { :misrouted } else { :agreeing }
+}
+
+pub fn judge(ranges: [Range], address: Address) -> Verdict {
+  claim result == deserved_verdict(ranges, address)
+
+  // No address is passed as agreeing while some range would send its calls elsewhere.
+  claim if result == :agreeing {
+    every range in ranges {
+      if range.covers(address) { range.center == address.center }
+    }
+  }
+
+  var verdict = Verdict.uncovered
+  for range in ranges {
+    if not range.covers(address) { continue }
+    verdict = if verdict != :uncovered {
+      :claimed_twice
+    } else if range.center == address.center {
+      :agreeing
+    } else {
+      :misrouted
+    }
+  }
+
+  verdict
+}
+
+// All the ranges, indexed by street.
+pub type RoutingTable { pub readonly ranges: List<Range>, by_street: Map<StreetId, List<Range>> }
+  claim every range in @ranges { @by_street.has(range.street) }
+  claim every street, own in @by_street { own == @ranges.filter(range => range.street == street) }
+
+pub fn RoutingTable.new(take ranges: List<Range>) -> RoutingTable {
+  claim result.ranges == old ranges
+
+  by_street = ranges.group_by(range => range.street)
+  RoutingTable { ranges, by_street }
+}
+
+pub fn RoutingTable.on_street(self, street: StreetId) -> [Range] {
+  claim result == @ranges.filter(range => range.street == street)
+
+  if @by_street.get(street) is some(own) { own } else { [] }
+}
+
+pub proof fn other_streets_are_irrelevant(ranges: [Range], address: Address) {
+  spec own = ranges.filter(range => range.street == address.street)
+  claim claim_count(own, address) == claim_count(ranges, address)
+  claim wrong_claim_count(own, address) == wrong_claim_count(ranges, address)
+}
+
+pub fn RoutingTable.verdict(self, address: Address) -> Verdict {
+  claim result == deserved_verdict(@ranges, address)
+
+  proof other_streets_are_irrelevant(@ranges, address)
+  judge(@on_street(address.street), address)
+}
+
+pub fn RoutingTable.verdicts(self, addresses: [Address]) -> List<Verdict> {
+  claim result.size == addresses.size
+  claim every at, address in addresses { result[at] == deserved_verdict(@ranges, address) }
+
+  addresses.map(address => @verdict(address))
+}
+
+pub data Tally { agreeing: Int, uncovered: Int, claimed_twice: Int, misrouted: Int }
+
+pub fn tally(verdicts: [Verdict]) -> Tally {
+  claim result.agreeing + result.uncovered + result.claimed_twice + result.misrouted
+    == verdicts.size
+  claim result.agreeing == verdicts.count(verdict => verdict == :agreeing)
+  claim result.uncovered == verdicts.count(verdict => verdict == :uncovered)
+  claim result.claimed_twice == verdicts.count(verdict => verdict == :claimed_twice)
+  claim result.misrouted == verdicts.count(verdict => verdict == :misrouted)
+
+  var counts = Tally { agreeing: 0, uncovered: 0, claimed_twice: 0, misrouted: 0 }
+  for verdict in verdicts {
+    match verdict {
+      :agreeing => counts.agreeing += 1
+      :uncovered => counts.uncovered += 1
+      :claimed_twice => counts.claimed_twice += 1
+      :misrouted => counts.misrouted += 1
+    }
+  }
+
+  counts
+}
