@@ -1,0 +1,62 @@
+fn is_same(a: Str, b: Str) -> Bool { StreetName.read(a) == StreetName.read(b) }
+
+test "abbreviations, case and punctuation don't matter" {
+  expect is_same("Mill Road", each("MILL RD", " mill   rd. ", "Mill\u{a0}Rd"))
+  expect is_same("North Main Street", each("N Main St", "N. Main St.", "N.Main St"))
+  expect is_same("Oak Avenue Northeast", each("Oak Ave NE", "Oak Av, N.E."))
+  expect is_same("Saint John's Street", each("St Johns St", "St. John’s Street"))
+  expect is_same("Wilkes-Barre Turnpike", "Wilkes Barre Tpke")
+  expect is_same("West Fifth Street", "W 5th St")
+  expect is_same("North Court Street", "N Court St")
+  expect is_same("N Broadway", "North Broadway")
+  expect is_same("CAÑON RD", "Can\u{303}on Road")
+}
+
+test "other differences do" {
+  expect not is_same("Mill Road", each("Mill Lane", "Mill", "Old Mill Road", "Mills Road"))
+  expect not is_same("Route 15", each("Route 1.5", "Route 1-5"))
+}
+
+test "a direction that's added, changed or moved makes another street" {
+  spellings = [
+    ["N", "North"],
+    ["S", "South"],
+    ["E", "East"],
+    ["W", "West"],
+    ["NE", "Northeast"],
+    ["NW", "Northwest"],
+    ["SE", "Southeast"],
+    ["SW", "Southwest"],
+  ]
+
+  i = each(0..8)
+  j = each(0..8)
+  a = spellings[i][each(0, 1)]
+  b = spellings[j][each(0, 1)]
+  expect is_same("{a} Main St", "{b} Main St") == (i == j)
+  expect is_same("Main St {a}", "Main St {b}") == (i == j)
+  expect not is_same("{a} Main St", "Main St {b}")
+  expect not is_same("{a} Main St", "Main St")
+  expect not is_same("Main St {a}", "Main St")
+}
+
+test "a lettered street isn't a direction" {
+  expect not is_same("E St", "East St")
+  expect not is_same("Avenue N", "Avenue North")
+  expect not is_same("E St Ext", "East St Ext")
+  expect not is_same("E St NW", "East St NW")
+  expect is_same("E St NW", "E Street Northwest")
+}
+
+test "punctuation alone isn't a name" { expect StreetName.read(each("", " ", ". - ,'")) is none }
+
+test "no word has two short forms, or hides a direction" {
+  for entry in street_types + other_words {
+    for word in entry.words() {
+      expect shorten(word) == entry.cut(' ').0
+      expect direction_of(word) is none
+    }
+  }
+}
+
+test "any text can be read" (text: Text) { _ = StreetName.read(text) }
