@@ -1,0 +1,78 @@
+// Reads the routing table and the county's list.
+import ./directory { Directory }
+import ./routing { Address, HouseNumber, Origin, Range, Side, StreetId }
+import ./sheet { BadRow, Layout, Row }
+
+table side_of(word: Str) -> Side? {
+  "odd" or "o"  => :odd
+  "even" or "e" => :even
+  "both" or "b" => :both
+  else          => none
+}
+
+fn whole_number(text: Str) -> HouseNumber? { HouseNumber.of(try text.parse_digits(10)) }
+
+const digits = ascii_set("0123456789")
+
+// Reads 12, 12A or 12 1/2 as 12, which is the number that a range routes it by.
+fn house_number(text: Str) -> HouseNumber? {
+  end = text.skip(0, digits)
+  suffix = text[end..]
+  mark = suffix.strip_prefix(" ") else suffix.strip_prefix("-") else suffix
+  is_letter = mark.size == 1 and mark[0].is_letter()
+  if suffix.is_empty() or is_letter or mark is "1/2" | "½" {
+    whole_number(text[..end])
+  } else {
+    none
+  }
+}
+
+fn read_street(row: Row, edit directory: Directory) -> StreetId {
+  directory.street_id(row.town(), row.cell("street")) else fail row.bad_cell("street", "a name")
+}
+
+fn read_end(row: Row, column: Str) -> HouseNumber {
+  whole_number(row.cell(column)) else fail row.bad_cell(column, "a number of up to 18 digits")
+}
+
+fn read_range(row: Row, edit directory: Directory) -> Range {
+  street = read_street(row, edit directory)
+  low = read_end(row, "low")
+  high = read_end(row, "high")
+  if low > high {
+    fail BadRow { message: "low is {low}, which is above high, {high}" }
+  }
+
+  side = side_of(row.cell("side").lower_ascii()) else fail row.bad_cell("side", "odd, even or both")
+  center = directory.center(row.cell("center"))
+  origin = Origin { line: row.line(), street: row.cell("street"), town: row.town() }
+  Range { street, side, low, high, center, origin }
+}
+
+fn read_address(row: Row, edit directory: Directory) -> Address {
+  number = house_number(row.cell("number"))
+    else fail row.bad_cell("number", "a house number such as 12, 12A or 12 1/2")
+  street = read_street(row, edit directory)
+  center = directory.center(row.cell("center"))
+  var label = "{row.cell("number")} {row.cell("street")}"
+  if not row.town().is_empty() { label.add(", {row.town()}") }
+  Address { street, number, center, line: row.line(), label }
+}
+
+pub fn read_ranges(text: Str, edit directory: Directory) -> (List<Range>, Layout) {
+  var ranges = List<Range>()
+  layout = sheet.each_row(text, ["street", "low", "high", "side", "center"], row => {
+    ranges.push(read_range(row, edit directory))
+  })
+
+  (ranges, layout)
+}
+
+pub fn read_addresses(text: Str, edit directory: Directory) -> (List<Address>, Layout) {
+  var addresses = List<Address>()
+  layout = sheet.each_row(text, ["number", "street", "center"], row => {
+    addresses.push(read_address(row, edit directory))
+  })
+
+  (addresses, layout)
+}

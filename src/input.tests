@@ -1,0 +1,78 @@
+fn mistakes_in(read: fn() fails sheet.Unreadable) -> List<Text> {
+  read() catch e {
+    return e.mistakes.map(mistake => "{mistake.line}: {mistake.message}")
+  }
+
+  []
+}
+
+fn range_mistakes(text: Str) -> List<Text> {
+  var names = Directory()
+  mistakes_in(() => { _ = read_ranges(text, edit names) })
+}
+
+test "house numbers" {
+  expect house_number(each("12", "012", "12A", "12 b", "12-C", "12 1/2", "12½")) == 12
+  expect house_number(each("A", "-12", "+12", "12-14", "12 14", "12.5", "121/2", "1e5", "12-"))
+    is none
+  expect house_number("999999999999999999") == 999_999_999_999_999_999
+  expect house_number(each("1000000000000000000", "99999999999999999999999")) is none
+}
+
+test "the two files share their streets and centers" {
+  var names = Directory()
+  (ranges, _) = read_ranges(
+    "\u{feff}Center, Street ,TOWN,Side,Low,High\r\nNorth Fire,MILL RD,Ash,O, 101 ,399\r\n",
+    edit names,
+  )
+
+  (addresses, layout) = read_addresses(
+    "number,street,town,center,unit\n101A,Mill Road,ASH,north  fire,\n,,,,\n\n101,Mill Rd,Elm,B,2\n",
+    edit names,
+  )
+
+  origin = Origin { line: 2, street: "MILL RD", town: "Ash" }
+  expect ranges
+    == [Range { street: 0, side: :odd, low: 101, high: 399, center: "North Fire", origin }]
+  expect addresses == [
+    Address { street: 0, number: 101, center: "North Fire", line: 2, label: "101A Mill Road, ASH" },
+    Address { street: 1, number: 101, center: "B", line: 5, label: "101 Mill Rd, Elm" },
+  ]
+
+  expect layout == Layout { has_towns: true, unused_columns: ["unit"] }
+}
+
+test "every bad row is named" {
+  text = """
+    street,low,high,side,center
+    Mill Rd,9,1,odd,A
+    Mill Rd,1,9,odd,A
+    Mill Rd,1,9A,odd,A
+    Mill Rd,1,9,left,A
+    Mill Rd,1,9,odd,
+    ...,1,9,odd,A
+    "Mill Rd,1,9,odd,A
+    """
+
+  expect range_mistakes(text) == [
+    "2: low is 9, which is above high, 1",
+    "4: high is \"9A\", but should be a number of up to 18 digits",
+    "5: side is \"left\", but should be odd, even or both",
+    "6: center is blank",
+    "7: street is \"...\", but should be a name",
+    "8: a quote isn't closed",
+  ]
+}
+
+test "missing and repeated headings are refused" {
+  expect range_mistakes("street,low,high,center\n") == ["1: no column is headed \"side\""]
+  expect range_mistakes("street,low,high,side,center,Center\n").size == 1
+  expect range_mistakes("").size == 5
+}
+
+test "any text in a cell is read or refused" (number: Text, street: Text) {
+  var names = Directory()
+  _ = mistakes_in(() => {
+    _ = read_addresses("number,street,center\n{number},{street},A", edit names)
+  })
+}
