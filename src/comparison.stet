@@ -1,0 +1,22 @@
+// Everything that a run finds out, ready to be reported.
+import ./routing { Address, Range, RoutingTable, Verdict }
+
+pub type Comparison {
+  pub readonly routes: RoutingTable,
+  pub readonly addresses: List<Address>,
+  pub readonly verdicts: List<Verdict>,
+}
+  claim @verdicts.size == @addresses.size
+  claim every at, address in @addresses {
+    @verdicts[at] == routing.deserved_verdict(@routes.ranges, address)
+  }
+
+pub fn Comparison.new(take ranges: List<Range>, take addresses: List<Address>) -> Comparison {
+  claim result.routes.ranges == old ranges and result.addresses == old addresses
+
+  routes = RoutingTable(ranges)
+  verdicts = routes.verdicts(addresses)
+  Comparison { routes, addresses, verdicts }
+}
+
+pub fn Comparison.all_agree(self) -> Bool { @verdicts.all(verdict => verdict == :agreeing) }

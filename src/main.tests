@@ -1,0 +1,86 @@
+// These tests run the real main on a simulated machine.
+import server/scenarios { CommandResult, run_command }
+
+fn with_files(ranges: Str, addresses: Str, scene: fn()) {
+  scenarios.run(main, autostart: false, files: [("r", ranges), ("a", addresses)], scene)
+}
+
+fn refusal(message: Str) -> CommandResult {
+  CommandResult { exit_code: 2, stderr: "rangecheck: {message}\n" }
+}
+
+const mill_ranges = """
+  street,low,high,side,center
+  MILL RD,101,399,odd,North
+  MILL RD,391,499,odd,South
+  """
+
+const mill_addresses = """
+  number,street,center
+  101,Mill Road,North
+  201,Mill Road,South
+  395,Mill Road,South
+  501,Mill Road,South
+  101,North Mill Road,North
+  """
+
+test "the report counts every address, and lists those that don't agree" with scenarios {
+  stdout = """
+    County addresses
+    agreeing       1
+    uncovered      2
+    claimed twice  1
+    misrouted      1
+    total          5
+
+    Addresses uncovered
+    line  address              county says  routed to
+       5  501 Mill Road        South        nowhere
+       6  101 North Mill Road  North        nowhere
+
+    Addresses claimed twice
+    line  address        county says  routed to
+       4  395 Mill Road  South        North (line 2) and South (line 3)
+
+    Addresses misrouted
+    line  address        county says  routed to
+       3  201 Mill Road  South        North (line 2)
+
+    """
+
+  with_files(mill_ranges, mill_addresses, () => {
+    expect run_command("r a") == CommandResult { exit_code: 1, stdout }
+  })
+}
+
+test "when all agree the exit code is 0, and unused columns are named" with scenarios {
+  with_files(mill_ranges, "number,predir,street,center\n101,,Mill Rd,north\n", () => {
+    expect run_command("r a") == CommandResult {
+      stdout: "County addresses\nagreeing       1\nuncovered      0\nclaimed twice  0\n"
+        + "misrouted      0\ntotal          1\n",
+      stderr: "rangecheck: a: columns not used: predir\n",
+    }
+  })
+}
+
+test "a bad row or a missing file means no report" with scenarios {
+  with_files(mill_ranges, "number,street,center\n1,Mill Rd,\n3,Mill Rd,North\n5,,North", () => {
+    expect run_command("r a")
+      == refusal("a, line 2: center is blank\nrangecheck: a, line 4: street is blank")
+    expect run_command("r x") == refusal("x: no such file or folder")
+  })
+}
+
+test "towns in just one file are refused" with scenarios {
+  with_files(mill_ranges, "number,street,town,center\n101,Mill Rd,Ash,North\n", () => {
+    expect run_command("r a")
+      == refusal("the ranges and the addresses both need a town column, or neither")
+  })
+}
+
+test "a name can't send codes to the terminal" with scenarios {
+  with_files(mill_ranges, "number,street,center,\u{1b}x\n1,Mill\u{1b}[2J Rd,\u{1b}[2J,\n", () => {
+    outcome = run_command("r a")
+    expect outcome.exit_code == 1 and not (outcome.stdout + outcome.stderr).contains("\u{1b}")
+  })
+}
