@@ -2,6 +2,7 @@
 import cli
 import io
 import system
+import ./aliases { Aliases }
 import ./comparison { Comparison }
 import ./directory { Directory }
 import ./input
@@ -13,6 +14,7 @@ import ./sheet { Layout, Unreadable }
 data Options {
   ranges: cli.File,     // CSV with the columns street, low, high, side, center and maybe town
   addresses: cli.File,  // CSV with the columns number, street, center and maybe town
+  aliases: cli.File?,   // CSV of street names, with the columns former, current and maybe town
 }
 
 Options is cli.Cli { ranges as "RANGES", addresses as "ADDRESSES" }
@@ -36,12 +38,22 @@ fn load<T: Owned>(file: cli.File, parse: fn(Str) -> (T, Layout) fails Unreadable
 }
 
 fn compare(options: Options) -> Comparison {
-  var names = Directory()
+  renamings = if options.aliases is some(file) {
+    load(file, text => aliases.read(text)).0
+  } else {
+    Aliases()
+  }
+
+  var names = Directory(renamings)
   (ranges, range_layout) = load(options.ranges, text => input.read_ranges(text, edit names))
   (addresses, address_layout) =
     load(options.addresses, text => input.read_addresses(text, edit names))
   if range_layout.has_towns != address_layout.has_towns {
     fail Refusal { messages: ["the ranges and the addresses both need a town column, or neither"] }
+  }
+
+  if renamings.name_towns() and not range_layout.has_towns {
+    fail Refusal { messages: ["an alias names a town, but the other files have no town column"] }
   }
 
   Comparison(ranges, addresses)

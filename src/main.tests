@@ -1,5 +1,5 @@
 // These tests run the real main on a simulated machine.
-import server/scenarios { CommandResult, run_command }
+import server/scenarios { CommandResult, run_command, write_file }
 
 fn with_files(ranges: Str, addresses: Str, scene: fn()) {
   scenarios.run(main, autostart: false, files: [("r", ranges), ("a", addresses)], scene)
@@ -82,5 +82,16 @@ test "a name can't send codes to the terminal" with scenarios {
   with_files(mill_ranges, "number,street,center,\u{1b}x\n1,Mill\u{1b}[2J Rd,\u{1b}[2J,\n", () => {
     outcome = run_command("r a")
     expect outcome.exit_code == 1 and not (outcome.stdout + outcome.stderr).contains("\u{1b}")
+  })
+}
+
+test "an alias pairs a former name" with scenarios {
+  with_files(mill_ranges, "number,street,center\n101,River Road,North\n", () => {
+    expect run_command("r a").exit_code == 1
+    write_file("n", "former,current\nMill Road,River Rd\n")
+    expect run_command("r a --aliases n").exit_code == 0
+    write_file("n", "former,current,town\nMill Road,River Rd,Ash\n")
+    expect run_command("r a --aliases n")
+      == refusal("an alias names a town, but the other files have no town column")
   })
 }
