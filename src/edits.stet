@@ -1,0 +1,83 @@
+// Edits to the routing table, and the check that they do no harm. Nothing here depends on how the
+// edits were drafted.
+import ./routing { Address, Range, RoutingTable, StreetId, claim_count, wrong_claim_count }
+
+// Replaces some of one street's ranges with others.
+pub data Edit { street: StreetId, removed: List<Range>, added: List<Range> }
+  where removed.all(range => range.street == street) and added.all(range => range.street == street)
+
+// A call from this address goes to the county's center and no other, by one range or by several.
+pub spec fn is_right(ranges: [Range], address: Address) -> Bool {
+  claim_count(ranges, address) > 0 and wrong_claim_count(ranges, address) == 0
+}
+
+pub spec fn spares(proposal: Edit, address: Address) -> Bool {
+  before = claim_count(proposal.removed, address)
+  after = claim_count(proposal.added, address)
+  wrong_claim_count(proposal.added, address) == 0 and after <= before and (after > 0 or before == 0)
+}
+
+// `others` is the rest of the table, whatever it holds by then. So this covers accepting any of the
+// edits, in any order.
+pub proof fn a_spared_address_stays_right(proposal: Edit, others: [Range], address: Address) {
+  require spares(proposal, address)
+
+  spec before = others + proposal.removed
+  spec after = others + proposal.added
+  claim if is_right(before, address) {
+    (any range in after { range.covers(address) }) and every range in after {
+      if range.covers(address) { range.center == address.center }
+    }
+  }
+
+  claim if routing.deserved_verdict(before, address) == :agreeing {
+    routing.deserved_verdict(after, address) == :agreeing
+  }
+}
+
+fn count_claims(ranges: [Range], address: Address) -> Int {
+  ranges.count(range => range.covers(address))
+}
+
+fn has_wrong_claim(ranges: [Range], address: Address) -> Bool {
+  claim result == (wrong_claim_count(ranges, address) > 0)
+
+  ranges.any(range => range.covers(address) and range.center != address.center)
+}
+
+fn routes_rightly(routes: RoutingTable, address: Address) -> Bool {
+  claim result == is_right(routes.ranges, address)
+
+  proof routing.other_streets_are_irrelevant(routes.ranges, address)
+  own = routes.on_street(address.street)
+  count_claims(own, address) > 0 and not has_wrong_claim(own, address)
+}
+
+fn Edit.disturbs(self, address: Address) -> Bool {
+  claim result == not spares(self, address)
+
+  before = count_claims(@removed, address)
+  after = count_claims(@added, address)
+  has_wrong_claim(@added, address) or after > before or (after == 0 and before > 0)
+}
+
+// Returns true if every edit spares every address that's already right.
+pub fn are_harmless(proposals: [Edit], routes: RoutingTable, addresses: [Address]) -> Bool {
+  claim if result {
+    every address in addresses {
+      every proposal in proposals {
+        if is_right(routes.ranges, address) { spares(proposal, address) }
+      }
+    }
+  }
+
+  by_street = proposals.group_by(proposal => proposal.street)
+  for address in addresses {
+    own = by_street.get(address.street) else continue
+    if routes_rightly(routes, address) and own.any(proposal => proposal.disturbs(address)) {
+      return false
+    }
+  }
+
+  true
+}
