@@ -49,6 +49,18 @@ pub fn Range.covers(self, address: Address) -> Bool {
   @street == address.street and @has(address.number)
 }
 
+// Returns the part of this range that's from `low` to `high` on `side`, or none if that part has no
+// numbers. Both of its ends are numbers that it has.
+pub fn Range.part(self, low: Int, high: Int, side: Side) -> Range? {
+  if @side != :both and side != :both and @side != side { return none }
+  shared_side = if side == :both { @side } else { side }
+  var first = max(low, @low), last = min(high, @high)
+  if first > last { return none }
+  if not shared_side.has(first) { first += 1 }
+  if not shared_side.has(last) { last -= 1 }
+  if first > last { none } else { Range { ..self, side: shared_side, low: first, high: last } }
+}
+
 pub spec fn claim_count(ranges: [Range], address: Address) -> Int {
   ranges.count(range => range.covers(address))
 }

@@ -1,4 +1,5 @@
 // Short ways to write ranges and addresses in tests. They're on street 0 unless one is given.
+import ./points
 import ./routing { Address, HouseNumber, Origin, Range, Side, StreetId }
 
 pub fn range(
@@ -13,4 +14,12 @@ pub fn range(
 
 pub fn address(number: HouseNumber, center: Str, street: StreetId = 0) -> Address {
   Address { street, number, center, line: 2, label: "{number} Mill Road" }
+}
+
+pub fn wanted(rows: [(Int, Str)]) -> List<points.Point> {
+  points.of(rows.map(((number, center)) => address(number, center)))
+}
+
+pub fn show(ranges: [Range]) -> Text {
+  ranges.map(it => "{it.side.name} {it.low}-{it.high} {it.center}").join(", ")
 }

@@ -1,0 +1,127 @@
+// Redraws one street's ranges, within the numbers that they already cover, so that each point has
+// just one range and the right center.
+import ./points { Point }
+import ./routing { Range, Side }
+
+// Groups the ranges that claim an undisputed point together. A group is redrawn in one edit, so
+// that no edit relies on another being accepted.
+pub fn rival_groups(ranges: [Range], wanted: [Point]) -> List<List<Range>> {
+  var labels = List.filled_by(ranges.size, at => at)
+  for point in wanted {
+    if point.center is none { continue }
+    var first_label: Int? = none
+    for at, range in ranges {
+      if not range.has(point.number) { continue }
+      label = labels[at]
+      kept = first_label else label
+      first_label = kept
+      if label != kept {
+        labels = labels.map(other => if other == label { kept } else { other })
+      }
+    }
+  }
+
+  var groups = Map<Int, List<Range>>()
+  for at, range in ranges { groups.get_or_insert(labels[at], []).push(range) }
+  groups.values()
+}
+
+fn needs_redrawing(group: [Range], point: Point) -> Bool {
+  center = point.center else return false
+  group.count(range => range.has(point.number)) > 1
+    or group.any(range => range.has(point.number) and range.center != center)
+}
+
+// Returns what should replace a group, which is the group itself if nothing is wrong with it.
+pub fn redraw(group: [Range], wanted: [Point]) -> List<Range> {
+  own = wanted.filter(point => group.any(range => range.has(point.number)))
+  if not own.any(point => needs_redrawing(group, point)) { return group }
+
+  // Where a boundary runs down the middle of a road, taking each side alone needs fewer ranges.
+  by_side = redraw_side(group, own, :odd) + redraw_side(group, own, :even)
+  if group.any(range => range.side != :both) { return by_side }
+  together = redraw_side(group, own, :both)
+  if together.size <= by_side.size { together } else { by_side }
+}
+
+fn redraw_side(group: [Range], wanted: [Point], side: Side) -> List<Range> {
+  ranges = group.filter_map(range => range.part(range.low, range.high, side))
+  moves = stretches(ranges, wanted.filter(point => side.has(point.number)))
+  join_neighbors(ranges.flat_map(range => cut(range, moves)))
+}
+
+// Numbers that are to go to one center and no other.
+data Stretch { low: Int, high: Int, center: Text }
+
+// Returns the numbers that a run of points with one center may take. Those are its own, and any on
+// either side that the same center already claims, so that an overlap ends at one boundary.
+fn reach(ranges: [Range], run: [Point]) -> (Int, Int) {
+  first = run[0].number
+  last = run[run.size - 1].number
+  var low: Int = first, high: Int = last
+  for range in ranges {
+    if run[0].center != range.center { continue }
+    if range.has(first) { low = min(low, range.low) }
+    if range.has(last) { high = max(high, range.high) }
+  }
+
+  (low, high)
+}
+
+// Returns a stretch for each run of points with one center. They're in order, and don't overlap
+// each other or a disputed point.
+fn stretches(ranges: [Range], wanted: [Point]) -> List<Stretch> {
+  runs = wanted.chunks_by(point => point.center)
+  var found = List<Stretch>(), first_free = 0
+  for at, run in runs {
+    (low, farthest) = reach(ranges, run)
+    var high = farthest
+    if runs.get(at + 1) is some(next) {
+      // Prefer a boundary that the table already has. Otherwise stop just short of the next run.
+      (next_low, _) = reach(ranges, next)
+      high =
+        min(high, (if next_low > run[run.size - 1].number { next_low } else { next[0].number }) - 1)
+    }
+
+    if run[0].center is some(center) {
+      found.push(Stretch { low: max(low, first_free), high, center })
+    }
+
+    first_free = high + 1
+  }
+
+  found
+}
+
+// Cuts a range at the ends of the stretches. What lies outside them keeps its center.
+fn cut(range: Range, moves: [Stretch]) -> List<Range> {
+  var pieces = List<Range>(), next: Int = range.low
+  for stretch in moves {
+    inside = range.part(stretch.low, stretch.high, :both) else continue
+    if range.part(next, stretch.low - 1, :both) is some(before) { pieces.push(before) }
+    pieces.push(Range { ..inside, center: stretch.center })
+    next = stretch.high + 1
+  }
+
+  if range.part(next, range.high, :both) is some(rest) { pieces.push(rest) }
+  pieces
+}
+
+// Joins pieces that have one center, if they overlap or touch. They're all on the same side.
+fn join_neighbors(take pieces: List<Range>) -> List<Range> {
+  pieces.sort_by(piece => (piece.center[..], piece.low))
+  var joined = List<Range>()
+  for piece in take pieces {
+    step = if piece.side == :both { 1 } else { 2 }
+    if edit joined.last() is some(last)
+        and last.center == piece.center
+        and piece.low <= last.high + step {
+      last.high = max(last.high, piece.high)
+    } else {
+      joined.push(piece)
+    }
+  }
+
+  joined.sort_by(range => range.low)
+  joined
+}

@@ -1,0 +1,61 @@
+import ./samples { range }
+
+fn redrawn(group: [Range], rows: [(Int, Str)]) -> Text {
+  samples.show(redraw(group, samples.wanted(rows)))
+}
+
+test "a range that's right is left as it was written" {
+  expect redrawn([range(:odd, 100, 400, "A")], [(101, "A"), (102, "B")]) == "odd 100-400 A"
+}
+
+test "a split moves the first wrong address, the last, and the numbers between them" {
+  mill = [range(:odd, 101, 399, "A")]
+  expect redrawn(mill, [(101, "A"), (399, "B"), (301, "B")]) == "odd 101-299 A, odd 301-399 B"
+  expect redrawn(mill, [(201, "B"), (251, "B"), (301, "A")])
+    == "odd 101-199 A, odd 201-251 B, odd 253-399 A"
+  expect redrawn(mill, [(101, "B"), (399, "B")]) == "odd 101-399 B"
+}
+
+test "a range on both sides is split by side only if that takes fewer ranges" {
+  mill = [range(:both, 1, 6, "A")]
+  expect redrawn(mill, [(1, "B"), (2, "A"), (3, "B"), (4, "A"), (5, "B")])
+    == "odd 1-5 B, even 2-6 A"
+  expect redrawn(mill, [(1, "A"), (2, "A"), (5, "B"), (6, "B")]) == "both 1-4 A, both 5-6 B"
+}
+
+test "an overlap ends at one boundary, which is the table's own if it can be" {
+  rivals = [range(:both, 1, 100, "A"), range(:both, 90, 200, "B")]
+  expect redrawn(rivals, [(92, "A"), (96, "B")]) == "both 1-95 A, both 96-200 B"
+  expect redrawn(rivals, [(50, "A"), (96, "B")]) == "both 1-89 A, both 90-200 B"
+  expect redrawn(rivals, [(95, "A")]) == "both 1-100 A, both 101-200 B"
+}
+
+test "a range inside another is cut out of it, and a repeated one is dropped" {
+  nested = [range(:both, 1, 999, "A"), range(:both, 100, 200, "B")]
+  expect redrawn(nested, [(50, "A"), (150, "B"), (300, "A")])
+    == "both 1-99 A, both 100-200 B, both 201-999 A"
+  expect redrawn([range(:odd, 1, 9, "A"), range(:odd, 1, 9, "A")], [(5, "A")]) == "odd 1-9 A"
+}
+
+test "a disputed number keeps its center" {
+  expect redrawn([range(:odd, 1, 5, "A")], [(1, "B"), (3, "A"), (3, "B"), (5, "B")])
+    == "odd 1-1 B, odd 3-3 A, odd 5-5 B"
+}
+
+test "a split works at both ends of the numbers" {
+  top = 999_999_999_999_999_999
+  expect redrawn([range(:both, 0, top, "A")], [(0, "B"), (1, "A"), (top, "B")])
+    == "both 0-0 B, both 1-{top - 1} A, both {top}-{top} B"
+}
+
+test "ranges are rivals if a chain of listed numbers links them" {
+  ranges = [
+    range(:both, 1, 10, "A"),
+    range(:both, 20, 30, "B"),
+    range(:both, 30, 40, "C"),
+    range(:both, 10, 20, "D"),
+  ]
+
+  expect rival_groups(ranges, samples.wanted([(10, "A"), (20, "A")])).map(it => samples.show(it))
+    == ["both 1-10 A, both 20-30 B, both 10-20 D", "both 30-40 C"]
+}
