@@ -1,0 +1,95 @@
+// Drafts the edits for the whole table, and says what becomes of each address that doesn't agree.
+import ./edits { Edit }
+import ./extensions
+import ./points { Point }
+import ./routing { Address, Range, RoutingTable, StreetId, Verdict }
+import ./splits
+
+pub type Remedy =
+  | fixed_by(Size)  // This is a position in the draft's edits.
+  | disputed
+  | unknown_street
+
+// `remedies` has a key for the position of each address that doesn't agree.
+pub data Draft { edits: List<Edit>, remedies: Map<Int, Remedy> }
+
+// Returns an edit for each group of ranges that changes, and one more for any new ranges. No range
+// is in two of them.
+fn street_edits(street: StreetId, ranges: [Range], wanted: [Point]) -> List<Edit> {
+  if ranges.is_empty() { return [] }
+
+  var groups = splits.rival_groups(ranges, wanted)
+  var redrawn = List<Range>(), owners = List<Int>()
+  for owner, group in groups {
+    redrawn.append(splits.redraw(group, wanted))
+    owners.grow_to(redrawn.size, owner)
+  }
+
+  // Splitting comes first, so that a piece which has just changed center can be extended.
+  extensions.cover(edit redrawn, wanted)
+  owners.grow_to(redrawn.size, groups.size)
+  groups.push([])
+
+  var proposals = groups.map(removed => Edit { street, removed, added: [] })
+  for at, range in redrawn { proposals[owners[at]].added.push(range) }
+  proposals.filter(proposal => proposal.added != proposal.removed)
+}
+
+// Adds the edits for one street, whose addresses are at `positions`.
+fn Draft.add_street(
+  edit self,
+  routes: RoutingTable,
+  addresses: [Address],
+  verdicts: [Verdict],
+  positions: [Int],
+) {
+  street = addresses[positions[0]].street
+  ranges = routes.on_street(street)
+  wanted = points.of(positions.map(at => addresses[at]))
+  proposals = street_edits(street, ranges, wanted)
+  for at in positions {
+    if verdicts[at] == :agreeing { continue }
+    address = addresses[at]
+    @remedies[at] = if ranges.is_empty() {
+      :unknown_street
+    } else if points.between(wanted, address.number, address.number)[0].center is none {
+      :disputed
+    } else {
+      fix = proposals.find_where(proposal => routing.judge(proposal.added, address) == :agreeing)
+        else panic("some edit fixes each undisputed address on a street that has ranges")
+      :fixed_by(@edits.size + fix)
+    }
+  }
+
+  @edits.append(proposals)
+}
+
+fn propose(routes: RoutingTable, addresses: [Address], verdicts: [Verdict]) -> Draft {
+  var by_street = Map<StreetId, List<Int>>()
+  for at, address in addresses { by_street.get_or_insert(address.street, []).push(at) }
+
+  var draft = Draft { edits: [], remedies: Map() }
+  for _, positions in by_street {
+    if positions.any(at => verdicts[at] != :agreeing) {
+      draft.add_street(routes, addresses, verdicts, positions)
+    }
+  }
+
+  draft
+}
+
+pub fn Draft.new(routes: RoutingTable, addresses: [Address], verdicts: [Verdict]) -> Draft {
+  require verdicts.size == addresses.size
+  claim every address in addresses {
+    every proposal in result.edits {
+      if edits.is_right(routes.ranges, address) { edits.spares(proposal, address) }
+    }
+  }
+
+  draft = propose(routes, addresses, verdicts)
+  if not edits.are_harmless(draft.edits, routes, addresses) {
+    panic("no drafted edit disturbs an address that's already right")
+  }
+
+  draft
+}

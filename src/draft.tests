@@ -1,0 +1,152 @@
+// These tests apply the edits, and look at where calls would then go. They work that out for
+// themselves, without the program's own idea of what a range covers.
+import random
+import ./routing { Side }
+import ./samples { address, range }
+
+const last_number = 24
+
+type Center = a | b | c
+type Number = Int where 0 <= it <= last_number
+
+fn centers_for(ranges: [Range], street: Int, number: Int) -> List<Text> {
+  var centers = List<Text>()
+  for row in ranges {
+    is_on_side =
+      row.side == :both or row.side == (if number % 2 == 1 { Side.odd } else { Side.even })
+    if row.street == street and row.low <= number and number <= row.high and is_on_side {
+      centers.push(row.center)
+    }
+  }
+
+  centers
+}
+
+fn applied(ranges: [Range], accepted: [Edit]) -> List<Range> {
+  var rows = copy ranges
+  for proposal in accepted {
+    for gone in proposal.removed {
+      _ = rows.remove(rows.find(gone) else panic("no two edits remove the same range"))
+    }
+  }
+
+  rows + accepted.flat_map(proposal => proposal.added)
+}
+
+fn draft_for(ranges: [Range], addresses: [Address]) -> Draft {
+  routes = RoutingTable(ranges)
+  Draft(routes, addresses, routes.verdicts(addresses))
+}
+
+fn expect_no_harm(before: [Range], after: [Range], addresses: [Address]) {
+  for home in addresses {
+    was = centers_for(before, home.street, home.number)
+    now = centers_for(after, home.street, home.number)
+    if was.size > 0 and was.all(center => center == home.center) {
+      expect 1 <= now.size <= was.size and now.all(center => center == home.center)
+    }
+
+    // Even an address that's wrong never gains a wrong center.
+    expect now.all(center => center == home.center or was.has(center))
+  }
+
+  for street in 0..2 {
+    for number in 0..=last_number {
+      was = centers_for(before, street, number)
+      now = centers_for(after, street, number)
+      expect min(was.size, 1) <= now.size <= max(was.size, 1)
+
+      // A number that had a center only gets a new one if the county wants that on both sides of
+      // it.
+      for center in now {
+        if was.is_empty() or was.has(center) { continue }
+        homes = addresses.filter(home => home.street == street and home.center == center)
+        expect homes.any(home => home.number <= number) and homes.any(home => home.number >= number)
+      }
+    }
+  }
+}
+
+fn expect_sound_draft(ranges: [Range], addresses: [Address], choice: u64) {
+  draft = draft_for(ranges, addresses)
+  all_applied = applied(ranges, draft.edits)
+  each_applied = draft.edits.map(proposal => applied(ranges, [proposal]))
+  var rng = random.new(choice)
+  some_applied = applied(ranges, draft.edits.filter(_ => rng.below(2) == 0))
+  for after in each_applied + [all_applied, some_applied] {
+    expect_no_harm(ranges, after, addresses)
+  }
+
+  var useful = Set<Int>()
+  for at, home in addresses {
+    is_known = ranges.any(row => row.street == home.street)
+    is_disputed = addresses.any(other => {
+      other.street == home.street and other.number == home.number and other.center != home.center
+    })
+
+    agrees = centers_for(ranges, home.street, home.number) == [home.center]
+    expect draft.remedies.has(at) == not agrees
+    match draft.remedies.get(at) else continue {
+      :unknown_street => expect not is_known
+      :disputed => {
+        expect is_disputed
+        expect Set.of(centers_for(all_applied, home.street, home.number))
+          == Set.of(centers_for(ranges, home.street, home.number))
+      }
+      :fixed_by(position) => {
+        useful.add(position)
+        expect not is_disputed
+        expect centers_for(each_applied[position], home.street, home.number) == [home.center]
+        expect centers_for(all_applied, home.street, home.number) == [home.center]
+      }
+    }
+  }
+
+  expect useful.size == draft.edits.size
+  expect draft_for(all_applied, addresses).edits.is_empty()
+}
+
+test "edits fix what they say and harm nothing, whichever are accepted" (
+  rows: List<(Side, Number, Number, Center)>,
+  homes: List<(Number, Center)>,
+  choice: u64,
+) {
+  ranges = rows.map(((side, a, b, center)) => range(side, min(a, b), max(a, b), center.name))
+  addresses = homes.map(((number, center)) => address(number, center.name))
+  expect_sound_draft(ranges, addresses, choice)
+}
+
+// Generated lists are mostly overlaps and disputes, so these towns have short ranges, and centers
+// that come in runs.
+test "and likewise in towns with gaps and boundaries" {
+  var rng = random.new(1)
+  for town in 0..3000 {
+    var ranges = List<Range>(), addresses = List<Address>()
+    for _ in 0..rng.below(9) {
+      low = rng.below(last_number)
+      high = min(low + rng.below(10), last_number)
+      side = Side.all[rng.below(3)]
+      ranges.push(range(side, low, high, Center.all[rng.below(3)].name, rng.below(2)))
+    }
+
+    var center = Center.a
+    for number in 0..=last_number {
+      for _ in 0..2 {
+        if rng.below(6) == 0 { center = Center.all[rng.below(3)] }
+        if rng.below(2) == 0 { addresses.push(address(number, center.name, rng.below(2))) }
+      }
+    }
+
+    rng.shuffle(edit addresses)
+    expect_sound_draft(ranges, addresses, u64(town))
+  }
+}
+
+test "a range that's both split and extended has one edit" {
+  draft = draft_for(
+    [range(:odd, 101, 399, "A")],
+    [address(301, "B"), address(399, "B"), address(411, "B")],
+  )
+  expect draft.edits.map(proposal => samples.show(proposal.added))
+    == ["odd 101-299 A, odd 301-411 B"]
+}
