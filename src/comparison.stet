@@ -1,14 +1,22 @@
 // Everything that a run finds out, ready to be reported.
+import ./draft { Draft }
+import ./edits
 import ./routing { Address, Range, RoutingTable, Verdict }
 
 pub type Comparison {
   pub readonly routes: RoutingTable,
   pub readonly addresses: List<Address>,
   pub readonly verdicts: List<Verdict>,
+  pub readonly draft: Draft,
 }
   claim @verdicts.size == @addresses.size
   claim every at, address in @addresses {
     @verdicts[at] == routing.deserved_verdict(@routes.ranges, address)
+  }
+  claim every address in @addresses {
+    every proposal in @draft.edits {
+      if edits.is_right(@routes.ranges, address) { edits.spares(proposal, address) }
+    }
   }
 
 pub fn Comparison.new(take ranges: List<Range>, take addresses: List<Address>) -> Comparison {
@@ -16,7 +24,8 @@ pub fn Comparison.new(take ranges: List<Range>, take addresses: List<Address>) -
 
   routes = RoutingTable(ranges)
   verdicts = routes.verdicts(addresses)
-  Comparison { routes, addresses, verdicts }
+  drafted = Draft(routes, addresses, verdicts)
+  Comparison { routes, addresses, verdicts, draft: drafted }
 }
 
 pub fn Comparison.all_agree(self) -> Bool { @verdicts.all(verdict => verdict == :agreeing) }

@@ -6,6 +6,22 @@ import ./routing { Address, Range, RoutingTable, StreetId, claim_count, wrong_cl
 pub data Edit { street: StreetId, removed: List<Range>, added: List<Range> }
   where removed.all(range => range.street == street) and added.all(range => range.street == street)
 
+pub type Action = keep | remove | add
+
+// Returns the edit a row at a time. A range that it removes and adds back is kept.
+pub fn Edit.steps(self) -> List<(Action, Range)> {
+  var steps = List<(Action, Range)>()
+  for range in @removed {
+    steps.push((if @added.has(range) { :keep } else { :remove }, range))
+  }
+
+  for range in @added {
+    if not @removed.has(range) { steps.push((:add, range)) }
+  }
+
+  steps
+}
+
 // A call from this address goes to the county's center and no other, by one range or by several.
 pub spec fn is_right(ranges: [Range], address: Address) -> Bool {
   claim_count(ranges, address) > 0 and wrong_claim_count(ranges, address) == 0

@@ -24,7 +24,8 @@ const mill_addresses = """
   101,North Mill Road,North
   """
 
-test "the report counts every address, and lists those that don't agree" with scenarios {
+test "the report counts every address, lists those that don't agree, and drafts edits"
+    with scenarios {
   stdout = """
     County addresses
     agreeing       1
@@ -34,17 +35,23 @@ test "the report counts every address, and lists those that don't agree" with sc
     total          5
 
     Addresses uncovered
-    line  address              county says  routed to
-       5  501 Mill Road        South        nowhere
-       6  101 North Mill Road  North        nowhere
+    line  address              county says  routed to  fix
+       5  501 Mill Road        South        nowhere    edit 1
+       6  101 North Mill Road  North        nowhere    by hand: the table has no such street, so add an alias or a range
 
     Addresses claimed twice
-    line  address        county says  routed to
-       4  395 Mill Road  South        North (line 2) and South (line 3)
+    line  address        county says  routed to                          fix
+       4  395 Mill Road  South        North (line 2) and South (line 3)  edit 1
 
     Addresses misrouted
-    line  address        county says  routed to
-       3  201 Mill Road  South        North (line 2)
+    line  address        county says  routed to       fix
+       3  201 Mill Road  South        North (line 2)  edit 1
+
+    Edit 1: split, trim and extend MILL RD, to fix 3 addresses
+      remove  MILL RD  101-399  odd  North  (line 2)
+      remove  MILL RD  391-499  odd  South  (line 3)
+      add     MILL RD  101-199  odd  North
+      add     MILL RD  201-501  odd  South
 
     """
 
@@ -79,7 +86,8 @@ test "towns in just one file are refused" with scenarios {
 }
 
 test "a name can't send codes to the terminal" with scenarios {
-  with_files(mill_ranges, "number,street,center,\u{1b}x\n1,Mill\u{1b}[2J Rd,\u{1b}[2J,\n", () => {
+  ranges = "street,low,high,side,center\nMill\u{1b}[2J Rd,1,9,odd,A"
+  with_files(ranges, "number,street,center,\u{1b}x\n1,Mill\u{1b}[2J Rd,\u{1b}[2J,\n", () => {
     outcome = run_command("r a")
     expect outcome.exit_code == 1 and not (outcome.stdout + outcome.stderr).contains("\u{1b}")
   })
@@ -94,4 +102,35 @@ test "an alias pairs a former name" with scenarios {
     expect run_command("r a --aliases n")
       == refusal("an alias names a town, but the other files have no town column")
   })
+}
+
+test "edits are numbered across streets, and a disputed number is left alone" with scenarios {
+  ranges = """
+    street,town,low,high,side,center
+    Oak St,Ash,1,9,odd,A
+    Oak St,Ash,1,9,odd,A
+    Oak St,Elm,1,9,odd,B
+    """
+
+  addresses = """
+    number,street,town,center
+    1,Oak St,Ash,A
+    2,Oak St,Elm,B
+    3A,Oak St,Elm,B
+    3B,Oak St,Elm,A
+    """
+
+  ending = """
+       5  3B Oak St, Elm  A            B (line 4)  by hand: the county gives this number more than one center
+
+    Edit 1: trim Oak St in Ash, to fix 1 address
+      keep    Oak St  1-9  odd  A  (line 2)
+      remove  Oak St  1-9  odd  A  (line 3)
+
+    Edit 2: add to Oak St in Elm, to fix 1 address
+      add  Oak St  2-2  even  B
+
+    """
+
+  with_files(ranges, addresses, () => { expect run_command("r a").stdout.ends_with(ending) })
 }
