@@ -5,6 +5,7 @@ import system
 import ./aliases { Aliases }
 import ./comparison { Comparison }
 import ./directory { Directory }
+import ./export
 import ./input
 import ./report
 import ./sheet { Layout, Unreadable }
@@ -12,12 +13,13 @@ import ./sheet { Layout, Unreadable }
 // Compares a routing table's street ranges with a county's addresses. Exits with 0 if every address
 // agrees, with 1 if some don't, and with 2 if a file can't be read.
 data Options {
-  ranges: cli.File,     // CSV with the columns street, low, high, side, center and maybe town
-  addresses: cli.File,  // CSV with the columns number, street, center and maybe town
-  aliases: cli.File?,   // CSV of street names, with the columns former, current and maybe town
+  ranges: cli.File,      // CSV with the columns street, low, high, side, center and maybe town
+  addresses: cli.File,   // CSV with the columns number, street, center and maybe town
+  aliases: cli.File?,    // CSV of street names, with the columns former, current and maybe town
+  csv: export.Listing?,  // print one of these lists as CSV, in place of the report
 }
 
-Options is cli.Cli { ranges as "RANGES", addresses as "ADDRESSES" }
+Options is cli.Cli { ranges as "RANGES", addresses as "ADDRESSES", csv as "--csv" }
 
 data Refusal { messages: List<Text> }
 
@@ -66,7 +68,13 @@ fn main() -> u8 {
     return 2
   }
 
-  io.with_stdout(print => print(report.text(found))) catch e {
+  output = if options.csv is some(listing) {
+    export.text(found, listing)
+  } else {
+    report.text(found)
+  }
+
+  io.with_stdout(print => print(output)) catch e {
     return io.report(3, "rangecheck: the report is incomplete: {e}")
   }
 

@@ -134,3 +134,35 @@ test "edits are numbered across streets, and a disputed number is left alone" wi
 
   with_files(ranges, addresses, () => { expect run_command("r a").stdout.ends_with(ending) })
 }
+
+test "the addresses and the edits can be listed as CSV" with scenarios {
+  addresses = """
+    line,address,verdict,county says,routed to,fix
+    2,101 Mill Road,agreeing,North,North (line 2),
+    3,201 Mill Road,misrouted,South,North (line 2),edit 1
+    4,395 Mill Road,claimed twice,South,North (line 2) and South (line 3),edit 1
+    5,501 Mill Road,uncovered,South,nowhere,edit 1
+    6,101 North Mill Road,uncovered,North,nowhere,"by hand: the table has no such street, so add an alias or a range"
+
+    """
+
+  changes = """
+    edit,action,line,street,town,low,high,side,center
+    1,remove,2,MILL RD,,101,399,odd,North
+    1,remove,3,MILL RD,,391,499,odd,South
+    1,add,,MILL RD,,101,199,odd,North
+    1,add,,MILL RD,,201,501,odd,South
+
+    """
+
+  with_files(mill_ranges, mill_addresses, () => {
+    expect run_command("r a --csv addresses") == CommandResult { exit_code: 1, stdout: addresses }
+    expect run_command("r a --csv edits") == CommandResult { exit_code: 1, stdout: changes }
+  })
+}
+
+test "a name can't run as a spreadsheet formula" with scenarios {
+  with_files(mill_ranges, "number,street,center\n101,Mill Rd,=1+1\n", () => {
+    expect run_command("r a --csv {each("addresses", "edits")}").stdout.contains("'=1+1")
+  })
+}

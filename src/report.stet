@@ -19,13 +19,13 @@ fn summary(comparison: Comparison) -> Text {
   "County addresses\n" + unicode.format_table(rows, [:left, :right])
 }
 
-fn routed_to(routes: RoutingTable, address: Address) -> Text {
+pub fn routed_to(routes: RoutingTable, address: Address) -> Text {
   claims = routes.on_street(address.street).filter(range => range.covers(address))
   if claims.is_empty() { return "nowhere" }
   claims.map(range => "{range.center} (line {range.origin.line})").join(" and ")
 }
 
-fn next_step(remedy: Remedy) -> Text {
+pub fn next_step(remedy: Remedy) -> Text {
   match remedy {
     :fixed_by(position) => "edit {position + 1}"
     :disputed => "by hand: the county gives this number more than one center"
