@@ -30,9 +30,16 @@ fn street_edits(street: StreetId, ranges: [Range], wanted: [Point]) -> List<Edit
   owners.grow_to(redrawn.size, groups.size)
   groups.push([])
 
-  var proposals = groups.map(removed => Edit { street, removed, added: [] })
-  for at, range in redrawn { proposals[owners[at]].added.push(range) }
-  proposals.filter(proposal => proposal.added != proposal.removed)
+  var replacements = List.filled(groups.size, List<Range>())
+  for at, range in redrawn { replacements[owners[at]].push(range) }
+
+  var proposals = List<Edit>()
+  for owner, removed in groups {
+    added = replacements[owner]
+    if added != removed { proposals.push(Edit { street, removed, added }) }
+  }
+
+  proposals
 }
 
 // Adds the edits for one street, whose addresses are at `positions`.
