@@ -20,3 +20,23 @@
    report leaves for a person.
 5. No edit leaves a house number without a center if it had one, listed by the county or not.
 6. A row that can't be read is never skipped or guessed at. I'm told where it is, and get no report.
+
+## Other rules
+- Each row of the county's list counts as an address, even if it repeats another. A row of blank
+  cells isn't one.
+- A range includes both of its ends, which needn't be on its side. `side` may be just O, E or B.
+- A house number has at most 18 digits. One like 12-14 is refused, since it could mean several things.
+- Centers' names match regardless of case and spacing, and are shown as they were first written.
+  Towns match regardless of case. Neither is abbreviated, and a blank town is a town of its own.
+- Where a name has only directions and a street type, a single letter is taken as the street's own
+  name. So E St isn't East St, and Avenue N isn't Avenue North.
+- An alias renames one whole name, in both files: one for Mill Rd says nothing about N Mill Rd.
+  Renamings are followed to the latest, and a town's own comes before one for every town. A name with
+  two current names is refused, and so is a circle.
+- An extension takes only numbers that no range has, and never passes over another center's address.
+  The closer of the center's ranges is extended, however far away it is.
+- Ranges that claim the same address are redrawn in one edit. Overlaps are only reported where the
+  county has an address.
+- A drafted range spells its street as the row that it came from does. All of a street's new ranges
+  are in one edit, and each is for one side.
+- In CSV output, a cell that a spreadsheet would run as a formula gets a ' in front.

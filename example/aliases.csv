@@ -1,0 +1,2 @@
+former,current
+County Farm Road,Orchard Lane
