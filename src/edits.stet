@@ -64,7 +64,6 @@ fn has_wrong_claim(ranges: [Range], address: Address) -> Bool {
 fn routes_rightly(routes: RoutingTable, address: Address) -> Bool {
   claim result == is_right(routes.ranges, address)
 
-  proof routing.other_streets_are_irrelevant(routes.ranges, address)
   own = routes.on_street(address.street)
   count_claims(own, address) > 0 and not has_wrong_claim(own, address)
 }

@@ -118,16 +118,9 @@ pub fn RoutingTable.on_street(self, street: StreetId) -> [Range] {
   if @by_street.get(street) is some(own) { own } else { [] }
 }
 
-pub proof fn other_streets_are_irrelevant(ranges: [Range], address: Address) {
-  spec own = ranges.filter(range => range.street == address.street)
-  claim claim_count(own, address) == claim_count(ranges, address)
-  claim wrong_claim_count(own, address) == wrong_claim_count(ranges, address)
-}
-
 pub fn RoutingTable.verdict(self, address: Address) -> Verdict {
   claim result == deserved_verdict(@ranges, address)
 
-  proof other_streets_are_irrelevant(@ranges, address)
   judge(@on_street(address.street), address)
 }
 
