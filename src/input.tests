@@ -64,6 +64,25 @@ test "every bad row is named" {
   ]
 }
 
+test "a direction in an unused column is refused once, whatever its heading" {
+  heading = each("predir", "St_PosDir", "quadrant", "x", "")
+  text = "street,low,high,side,center,{heading}\n"
+    + ["", "?", "S.W.", "North"].map(cell => "Main St,1,9,odd,A,{cell}\n").join("")
+  mistakes = range_mistakes(text)
+  column = if heading == "" { "column 6" } else { heading.lower_ascii() }
+  expect mistakes.size == 1 and mistakes[0].starts_with("4: {column} is \"S.W.\", which may be")
+}
+
+test "each column with a direction is named" {
+  expect range_mistakes("pre,street,post,low,high,side,center\nN,Main St,W,1,9,odd,A").size == 2
+}
+
+test "a side, a center, a town, a unit or a state may look like a direction" {
+  text = "street,low,high,side,center,town,Unit,apt,apartment,suite,state,zip\n"
+    + "Broadway,2,8,E,North,West,E,N,S,W,NE,68102"
+  expect range_mistakes(text).is_empty()
+}
+
 test "missing and repeated headings are refused" {
   expect range_mistakes("street,low,high,center\n") == ["1: no column is headed \"side\""]
   expect range_mistakes("street,low,high,side,center,Center\n").size == 1

@@ -31,7 +31,7 @@ fn load<T: Owned>(file: cli.File, parse: fn(Str) -> (T, Layout) fails Unreadable
     fail Refusal { messages: e.mistakes.map(it => "{file.path()}, line {it.line}: {it.message}") }
   }
 
-  // A direction or a town under a heading that we don't know would silently join two streets.
+  // A town or a street type under a heading that we don't know would silently join two streets.
   if not layout.unused_columns.is_empty() {
     print_message("{file.path()}: columns not used: {layout.unused_columns.join(", ")}")
   }

@@ -70,6 +70,19 @@ test "when all agree the exit code is 0, and unused columns are named" with scen
   })
 }
 
+test "a direction in a column of its own is refused, in any of the files" with scenarios {
+  advice = "which may be the street's direction. "
+    + "Move the directions into the streets' names, or remove the column"
+  ranges = "predir,street,low,high,side,center\nN,MAIN ST,1,99,both,North\n"
+  with_files(ranges, "number,predir,street,center\n11,S,Main St,Harbor\n", () => {
+    expect run_command("r a") == refusal("r, line 2: predir is \"N\", {advice}")
+    write_file("r", "street,low,high,side,center\nMAIN ST,1,99,both,North\n")
+    expect run_command("r a") == refusal("a, line 2: predir is \"S\", {advice}")
+    write_file("n", "predir,former,current\nW,Mill Rd,Main St\n")
+    expect run_command("r a --aliases n") == refusal("n, line 2: predir is \"W\", {advice}")
+  })
+}
+
 test "a bad row or a missing file means no report" with scenarios {
   with_files(mill_ranges, "number,street,center\n1,Mill Rd,\n3,Mill Rd,North\n5,,North", () => {
     expect run_command("r a")

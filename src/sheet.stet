@@ -2,6 +2,7 @@
 // all.
 import csv
 import unicode
+import ./street_names
 
 pub data Mistake { line: Size, message: Text }
 
@@ -51,8 +52,30 @@ fn open(text: Str, columns: [Str]) -> csv.Reader {
   reader
 }
 
+fn is_used(heading: Str, columns: [Str]) -> Bool { heading == "town" or columns.has(heading) }
+
+// Apartment E and the state NE say nothing about the street. Counties have so many headings for a
+// street's direction that any other column might be one.
+fn may_hold_street_direction(heading: Str) -> Bool {
+  heading is not "unit" | "apt" | "apartment" | "suite" | "state"
+}
+
+fn stray_direction(reader: csv.Reader, at: Int) -> Mistake {
+  column = if reader.names[at].is_empty() { "column {at + 1}" } else { reader.names[at] }
+  message = "{column} is \"{reader.row[at]}\", which may be the street's direction. "
+    + "Move the directions into the streets' names, or remove the column"
+  Mistake { line: reader.line, message }
+}
+
+// Refuses a file that has a direction in a column that isn't used, since reading the names without
+// it would join N Main St to S Main St.
 pub fn each_row(text: Str, columns: [Str], handle: fn(Row) fails BadRow) -> Layout {
   var reader = open(text, columns), mistakes = List<Mistake>()
+  var watched = List<Int>()
+  for at, heading in reader.names {
+    if not is_used(heading, columns) and may_hold_street_direction(heading) { watched.push(at) }
+  }
+
   loop {
     has_row = reader.next() catch e {
       mistakes.push(syntax_mistake(e))
@@ -63,6 +86,12 @@ pub fn each_row(text: Str, columns: [Str], handle: fn(Row) fails BadRow) -> Layo
 
     // Spreadsheets often end a file with rows of bare commas.
     if reader.row.all(cell => cell.is_blank()) { continue }
+
+    // The whole column has to be mended, so it's only named once.
+    while watched.find_where(at => street_names.is_direction(reader.row[at])) is some(found) {
+      mistakes.push(stray_direction(reader, watched.remove(found)))
+    }
+
     handle(Row { reader }) catch e {
       mistakes.push(Mistake { line: reader.line, message: e.message })
     }
@@ -72,6 +101,6 @@ pub fn each_row(text: Str, columns: [Str], handle: fn(Row) fails BadRow) -> Layo
 
   Layout {
     has_towns: reader.names.has("town"),
-    unused_columns: reader.names.filter(name => not (name is "" | "town" or columns.has(name))),
+    unused_columns: reader.names.filter(name => name != "" and not is_used(name, columns)),
   }
 }

@@ -15,6 +15,16 @@ pub table direction_of(word: Str) -> Direction? {
   else                => none
 }
 
+// Returns true if the whole text is one direction, as "S", "n.e." and "North West" are.
+pub fn is_direction(text: Str) -> Bool {
+  var word = ""
+  for c in text.chars {
+    if c is 'a'..='z' | 'A'..='Z' | '0'..='9' { word.push_char(c.lower_ascii()) }
+  }
+
+  direction_of(word) is not none
+}
+
 // In these lists, the first word of an entry stands for the rest. It's the short form, so that
 // nothing has to guess whether "St" means Street or Saint.
 const street_types: List<Text> = [

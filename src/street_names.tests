@@ -60,3 +60,8 @@ test "no word has two short forms, or hides a direction" {
 }
 
 test "any text can be read" (text: Text) { _ = StreetName.read(text) }
+
+test "a direction is known by itself, however it's written" {
+  expect is_direction(each("S", " w ", "N.", "n.e.", "North West", "SOUTH-EAST", "(N)", "\u{a0}E"))
+  expect not is_direction(each("", " ", "A", "No", "2N", "Northfield", "N Main St"))
+}
