@@ -64,6 +64,28 @@ test "every bad row is named" {
   ]
 }
 
+test "a stray quote can't swallow the rows after it" {
+  header = "street,town,low,high,side,center,note\n"
+  advice = "runs over several lines, so a quote may be out of place"
+  expect range_mistakes(header + "\"Mill Rd,,1,9,odd,A,\nOak St\",,1,9,odd,A,")
+    == ["2: street {advice}"]
+
+  // These quotes were meant as ditto marks.
+  expect range_mistakes(header + "Mill Rd,\",1,9,odd,A,\nOak St,\",1,9,odd,A,")
+    == ["2: town {advice}"]
+  expect range_mistakes(header + "Mill Rd,,1,9,odd,\",\nOak St,,1,9,odd,\",")
+    == ["2: center {advice}"]
+
+  // A note may have several lines, and the rows after it keep their numbers.
+  expect range_mistakes(header + "Mill Rd,,1,9,odd,A,\"long\nnote\"\nOak St,,1,9,odd,,")
+    == ["4: center is blank"]
+}
+
+test "a row with too few cells or too many is refused" {
+  expect range_mistakes("street,low,high,side,center\n{each("Oak St,1,9,o", "Oak St,1,9,o,A,B")}")
+    == ["2: a row has a different number of cells than the header"]
+}
+
 test "a direction in an unused column is refused once, whatever its heading" {
   heading = each("predir", "St_PosDir", "quadrant", "x", "")
   text = "street,low,high,side,center,{heading}\n"
@@ -87,6 +109,7 @@ test "missing and repeated headings are refused" {
   expect range_mistakes("street,low,high,center\n") == ["1: no column is headed \"side\""]
   expect range_mistakes("street,low,high,side,center,Center\n").size == 1
   expect range_mistakes("").size == 5
+  expect range_mistakes("\"street,low,high,side,center\n") == ["1: a quote isn't closed"]
 }
 
 test "any text in a cell is read or refused" (number: Text, street: Text) {

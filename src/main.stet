@@ -26,8 +26,8 @@ data Refusal { messages: List<Text> }
 fn print_message(message: Str) { Log.line("rangecheck: {system.unquoted_line(message)}") }
 
 fn load<T: Owned>(file: cli.File, parse: fn(Str) -> (T, Layout) fails Unreadable) -> (T, Layout) {
-  text = io.read_text(file.path()) catch e { fail Refusal { messages: ["{e.unquoted()}"] } }
-  (contents, layout) = parse(text) catch e {
+  bytes = io.read(file.path()) catch e { fail Refusal { messages: ["{e.unquoted()}"] } }
+  (contents, layout) = parse(sheet.text_of(bytes)) catch e {
     fail Refusal { messages: e.mistakes.map(it => "{file.path()}, line {it.line}: {it.message}") }
   }
 

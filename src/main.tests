@@ -91,6 +91,24 @@ test "a bad row or a missing file means no report" with scenarios {
   })
 }
 
+test "a bad row of ranges or aliases means no report either" with scenarios {
+  with_files(mill_ranges + "\nMILL RD,9,1,odd,North", mill_addresses, () => {
+    listing = each("", "--csv addresses", "--csv edits")
+    expect run_command("r a {listing}") == refusal("r, line 4: low is 9, which is above high, 1")
+    write_file("r", mill_ranges)
+    write_file("n", "former,current\nPond Ln,Mill Rd\nElm Ln,Mill Rd\n-,Mill Rd\n")
+    expect run_command("r a --aliases n {listing}")
+      == refusal("n, line 4: former is \"-\", but should be a name")
+  })
+}
+
+test "a row that isn't UTF-8 is named" with scenarios {
+  with_files(mill_ranges, "", () => {
+    write_file("a", concat(["number,street,center\n1,Cañon Rd,A\n3,Ca", [0xf1], "on Rd,A\n"]))
+    expect run_command("r a") == refusal("a, line 3: it isn't UTF-8 text")
+  })
+}
+
 test "towns in just one file are refused" with scenarios {
   with_files(mill_ranges, "number,street,town,center\n101,Mill Rd,Ash,North\n", () => {
     expect run_command("r a")

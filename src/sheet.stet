@@ -19,17 +19,33 @@ pub type Row { reader: read csv.Reader }
 
 pub fn Row.line(self) -> Size { @reader.line }
 
-pub fn Row.town(self) -> Str { unicode.trim(@reader.get("town") else "") }
+// A stray quote makes one cell of all the rows up to the next one, and they would go uncounted.
+fn one_line(column: Str, cell: Str) -> Str {
+  if cell.has('\n') {
+    fail BadRow { message: "{column} runs over several lines, so a quote may be out of place" }
+  }
+
+  unicode.trim(cell)
+}
+
+pub fn Row.town(self) -> Str { one_line("town", @reader.get("town") else "") }
 
 // Returns a cell that has to be filled in, from one of the columns that `each_row` was given.
 pub fn Row.cell(self, column: Str) -> Str {
-  text = unicode.trim(@reader.get(column) else panic("the headings were checked"))
+  text = one_line(column, @reader.get(column) else panic("the headings were checked"))
   if text.is_empty() { fail BadRow { message: "{column} is blank" } }
   text
 }
 
 pub fn Row.bad_cell(self, column: Str, expected: Str) -> BadRow {
   BadRow { message: "{column} is \"{@reader.get(column) else ""}\", but should be {expected}" }
+}
+
+pub fn text_of(bytes: [u8]) -> Str {
+  if bytes.utf8() is some(text) { return text }
+  at = bytes.find_invalid_utf8() else panic("the bytes aren't UTF-8")
+  line = bytes[..at].count(byte => byte == '\n') + 1
+  fail Unreadable { mistakes: [Mistake { line, message: "it isn't UTF-8 text" }] }
 }
 
 fn syntax_mistake(error: csv.ParseError) -> Mistake {
