@@ -11,9 +11,20 @@ data Renaming { current: StreetName, line: Size }
 // The keys are towns and former names. A blank town stands for every town.
 pub type Aliases { renamings: Map<(Text, StreetName), Renaming> = Map() }
 
-pub fn Aliases.new() -> Aliases { Aliases {} }
+pub fn Aliases.new() -> Aliases {
+  claim every town: Text {
+    every name: StreetName { not result.renames(town, name) }
+  }
+
+  Aliases {}
+}
 
 pub fn Aliases.name_towns(self) -> Bool { @renamings.any((key, _) => not key.0.is_empty()) }
+
+// Some alias has this former name, in this town or in every town.
+pub spec fn Aliases.renames(self, town_key: Str, name: StreetName) -> Bool {
+  @renamings.has((town_key, name)) or @renamings.has(("", name))
+}
 
 fn Aliases.renaming(self, town: Str, name: StreetName) -> Renaming? {
   if @renamings.get((town, copy name)) is some(local) { return local }
@@ -23,6 +34,9 @@ fn Aliases.renaming(self, town: Str, name: StreetName) -> Renaming? {
 // Follows a name through each renaming in a town, given as its name_key. Returns none if they go
 // round in a circle.
 fn Aliases.follow(self, town: Str, name: StreetName) -> StreetName? {
+  claim if not @renames(town, name) { result == name }
+  claim if result is some(latest) { not @renames(town, latest) }
+
   var current = copy name
   for _ in 0..=@renamings.size {
     renaming = @renaming(town, current) else return current
@@ -33,6 +47,9 @@ fn Aliases.follow(self, town: Str, name: StreetName) -> StreetName? {
 }
 
 pub fn Aliases.current_name(self, town: Str, name: StreetName) -> StreetName {
+  claim if not @renames(unicode.name_key(town), name) { result == name }
+  claim not @renames(unicode.name_key(town), result)
+
   @follow(unicode.name_key(town), name) else panic("circles are refused when aliases are read")
 }
 

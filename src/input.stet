@@ -1,5 +1,5 @@
 // Reads the routing table and the county's list.
-import ./directory { Directory }
+import ./directory { Directory, keeps_ids }
 import ./routing { Address, HouseNumber, Origin, Range, Side, StreetId }
 import ./sheet { BadRow, Layout, Row }
 
@@ -36,6 +36,15 @@ fn read_end(row: Row, column: Str) -> HouseNumber {
 }
 
 fn read_range(row: Row, edit directory: Directory) -> Range {
+  claim keeps_ids(old directory, directory)
+  claim if succeeds {
+    directory.gave(result.origin.town, result.origin.street, result.street)
+  }
+
+  claim if succeeds {
+    result.origin.town == row.town() and result.origin.street == row.cell("street")
+  }
+
   street = read_street(row, edit directory)
   low = read_end(row, "low")
   high = read_end(row, "high")
@@ -50,6 +59,11 @@ fn read_range(row: Row, edit directory: Directory) -> Range {
 }
 
 fn read_address(row: Row, edit directory: Directory) -> Address {
+  claim keeps_ids(old directory, directory)
+  claim if succeeds {
+    directory.gave(row.town(), row.cell("street"), result.street)
+  }
+
   number = house_number(row.cell("number"))
     else fail row.bad_cell("number", "a house number such as 12, 12A or 12 1/2")
   street = read_street(row, edit directory)
@@ -60,8 +74,20 @@ fn read_address(row: Row, edit directory: Directory) -> Address {
 }
 
 pub fn read_ranges(text: Str, edit directory: Directory) -> (List<Range>, Layout) {
+  claim keeps_ids(old directory, directory)
+  claim if succeeds {
+    every range in result.0 {
+      directory.gave(range.origin.town, range.origin.street, range.street)
+    }
+  }
+
   var ranges = List<Range>()
   layout = sheet.each_row(text, ["street", "low", "high", "side", "center"], row => {
+    invariant keeps_ids(old directory, directory)
+    invariant every range in ranges {
+      directory.gave(range.origin.town, range.origin.street, range.street)
+    }
+
     ranges.push(read_range(row, edit directory))
   })
 
@@ -69,8 +95,12 @@ pub fn read_ranges(text: Str, edit directory: Directory) -> (List<Range>, Layout
 }
 
 pub fn read_addresses(text: Str, edit directory: Directory) -> (List<Address>, Layout) {
+  claim keeps_ids(old directory, directory)
+
   var addresses = List<Address>()
   layout = sheet.each_row(text, ["number", "street", "center"], row => {
+    invariant keeps_ids(old directory, directory)
+
     addresses.push(read_address(row, edit directory))
   })
 

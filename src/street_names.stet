@@ -66,14 +66,26 @@ pub data Word { direction: Direction?, text: Text }
 
 pub data StreetName { words: List<Word> }
 
+pub spec fn has_directions_of(name: StreetName, words: [Text]) -> Bool {
+  name.words.size == words.size
+    and every at, word in words { name.words[at].direction == direction_of(word) }
+}
+
+pub spec fn have_same_directions(a: [Text], b: [Text]) -> Bool {
+  a.size == b.size and every at in 0..a.size { direction_of(a[at]) == direction_of(b[at]) }
+}
+
 // Returns none if the text has no words.
 pub fn StreetName.read(text: Str) -> StreetName? {
+  claim (result is none) == split_words(text).is_empty()
+  claim if result is some(name) { has_directions_of(name, split_words(text)) }
+
   words = split_words(text)
   if words.is_empty() { none } else { name_of(words) }
 }
 
 // Drops case and punctuation. Initials stay together, so that "N.E." is "ne".
-fn split_words(text: Str) -> List<Text> {
+pub fn split_words(text: Str) -> List<Text> {
   plain = unicode.name_key(text).replace("'", "").replace("’", "")
   var words = List<Text>()
   for chunk in unicode.split_where(plain, c => c.is_space() or c is ',' | '-') {
@@ -111,7 +123,5 @@ pub fn name_of(words: [Text]) -> StreetName {
 
 // Names are only equal if they have the same directions in the same places.
 pub proof fn directions_keep_streets_apart(a: [Text], b: [Text]) {
-  claim if name_of(a) == name_of(b) {
-    a.size == b.size and every at in 0..a.size { direction_of(a[at]) == direction_of(b[at]) }
-  }
+  claim if name_of(a) == name_of(b) { have_same_directions(a, b) }
 }
