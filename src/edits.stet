@@ -8,15 +8,46 @@ pub data Edit { street: StreetId, removed: List<Range>, added: List<Range> }
 
 pub type Action = keep | remove | add
 
+pub spec fn step_count(steps: [(Action, Range)], action: Action, range: Range) -> Int {
+  steps.count(step => step.0 == action and step.1 == range)
+}
+
 // Returns the edit a row at a time. A range that it removes and adds back is kept.
 pub fn Edit.steps(self) -> List<(Action, Range)> {
-  var steps = List<(Action, Range)>()
-  for range in @removed {
-    steps.push((if @added.has(range) { :keep } else { :remove }, range))
+  // The steps name just the edit's rows, each as often as the edit does. So following them gives
+  // the table that accepting the edit does.
+  claim every range: Range {
+    step_count(result, :keep, range) + step_count(result, :remove, range)
+        == @removed.count_of(range)
+      and step_count(result, :keep, range) + step_count(result, :add, range)
+        == @added.count_of(range)
   }
 
-  for range in @added {
-    if not @removed.has(range) { steps.push((:add, range)) }
+  var steps = List<(Action, Range)>(), unmatched = copy @added
+  for at, gone in @removed {
+    invariant every range: Range {
+      step_count(steps, :keep, range) + step_count(steps, :remove, range)
+          == @removed[..at].count_of(range)
+        and step_count(steps, :keep, range) + unmatched.count_of(range) == @added.count_of(range)
+        and step_count(steps, :add, range) == 0
+    }
+
+    if unmatched.find(gone) is some(found) {
+      steps.push((:keep, unmatched.remove(found)))
+    } else {
+      steps.push((:remove, gone))
+    }
+  }
+
+  for at, new in unmatched {
+    invariant every range: Range {
+      step_count(steps, :keep, range) + step_count(steps, :remove, range)
+          == @removed.count_of(range)
+        and step_count(steps, :keep, range) + unmatched.count_of(range) == @added.count_of(range)
+        and step_count(steps, :add, range) == unmatched[..at].count_of(range)
+    }
+
+    steps.push((:add, new))
   }
 
   steps

@@ -17,3 +17,11 @@ test "the check refuses to move, uncover or claim again an address that's right"
   expect not allows([range(:odd, 13, 99, "A")])
   expect not allows([range(:odd, 1, 151, "A")])
 }
+
+test "a range that's removed twice and added once is only kept once" {
+  row = range(:odd, 1, 9, "A")
+  expect Edit { street: 0, removed: [row, row], added: [row] }.steps()
+    == [(:keep, row), (:remove, row)]
+  expect Edit { street: 0, removed: [row], added: [row, row] }.steps()
+    == [(:keep, row), (:add, row)]
+}
