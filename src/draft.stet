@@ -87,6 +87,7 @@ fn propose(routes: RoutingTable, addresses: [Address], verdicts: [Verdict]) -> D
 
 pub fn Draft.new(routes: RoutingTable, addresses: [Address], verdicts: [Verdict]) -> Draft {
   require verdicts.size == addresses.size
+  claim edits.fit(result.edits, routes.ranges)
   claim every address in addresses {
     every proposal in result.edits {
       if edits.is_right(routes.ranges, address) { edits.spares(proposal, address) }
@@ -94,6 +95,10 @@ pub fn Draft.new(routes: RoutingTable, addresses: [Address], verdicts: [Verdict]
   }
 
   draft = propose(routes, addresses, verdicts)
+  if not edits.can_all_be_applied(draft.edits, routes) {
+    panic("each row that's removed is in the table, and no other edit removes it")
+  }
+
   if not edits.are_harmless(draft.edits, routes, addresses) {
     panic("no drafted edit disturbs an address that's already right")
   }

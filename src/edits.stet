@@ -64,8 +64,8 @@ pub spec fn spares(proposal: Edit, address: Address) -> Bool {
   wrong_claim_count(proposal.added, address) == 0 and after <= before and (after > 0 or before == 0)
 }
 
-// `others` is the rest of the table, whatever it holds by then. So this covers accepting any of the
-// edits, in any order.
+// `others` is the rest of the table, whatever it holds. This takes it as given that the rows to
+// remove are there, which the claims in outcomes.stet don't.
 pub proof fn a_spared_address_stays_right(proposal: Edit, others: [Range], address: Address) {
   require spares(proposal, address)
 
@@ -126,4 +126,32 @@ pub fn are_harmless(proposals: [Edit], routes: RoutingTable, addresses: [Address
   }
 
   true
+}
+
+pub spec fn removed_by(proposals: [Edit]) -> [Range] {
+  proposals.flat_map(proposal => proposal.removed)
+}
+
+pub spec fn added_by(proposals: [Edit]) -> [Range] {
+  proposals.flat_map(proposal => proposal.added)
+}
+
+// Every row that the edits remove is a row of the table, and none is removed twice.
+pub spec fn fit(proposals: [Edit], ranges: [Range]) -> Bool {
+  every range: Range {
+    removed_by(proposals).count_of(range) <= ranges.count_of(range)
+  }
+}
+
+fn count_copies(routes: RoutingTable, range: Range) -> Int {
+  claim result == routes.ranges.count_of(range)
+
+  routes.on_street(range.street).count(other => other == range)
+}
+
+pub fn can_all_be_applied(proposals: [Edit], routes: RoutingTable) -> Bool {
+  claim result == fit(proposals, routes.ranges)
+
+  removed = RoutingTable(proposals.flat_map(proposal => proposal.removed))
+  removed.ranges.all(range => count_copies(removed, range) <= count_copies(routes, range))
 }

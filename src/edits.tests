@@ -25,3 +25,13 @@ test "a range that's removed twice and added once is only kept once" {
   expect Edit { street: 0, removed: [row], added: [row, row] }.steps()
     == [(:keep, row), (:add, row)]
 }
+
+test "an edit can only remove a row of the table that no other edit removes" {
+  (mill, oak) = (range(:odd, 1, 9, "A"), range(:odd, 1, 9, "A", street: 1))
+  drop_mill = Edit { street: 0, removed: [mill], added: [] }
+  drop_oak = Edit { street: 1, removed: [oak], added: [] }
+  expect can_all_be_applied([drop_mill, drop_oak], RoutingTable([oak, mill]))
+  expect can_all_be_applied([drop_mill, drop_mill], RoutingTable([mill, mill]))
+  expect not can_all_be_applied([drop_mill, drop_mill], RoutingTable([oak, mill]))
+  expect not can_all_be_applied([drop_mill], RoutingTable([oak, range(:odd, 1, 9, "B")]))
+}

@@ -1,0 +1,100 @@
+// What becomes of the table once a person has accepted some of the edits and rejected the rest.
+// This module has only proofs.
+import ./comparison { Comparison }
+import ./edits { Edit, added_by, is_right, removed_by }
+import ./routing { Address, Range, claim_count, deserved_verdict, wrong_claim_count }
+
+// Any choice among the edits, in any order, and the table that it gives.
+pub spec data Outcome { accepted: List<Edit>, rejected: List<Edit>, ranges: List<Range> }
+
+// The outcome's rows are the table's, less those that the accepted edits remove, plus those that
+// they add.
+pub spec fn is_outcome(found: Comparison, outcome: Outcome) -> Bool {
+  is_permutation(found.draft.edits, outcome.accepted + outcome.rejected)
+    and is_permutation(
+      outcome.ranges + removed_by(outcome.accepted),
+      found.routes.ranges + added_by(outcome.accepted),
+    )
+}
+
+pub proof fn a_right_address_stays_right(found: Comparison, outcome: Outcome, address: Address) {
+  require is_outcome(found, outcome), found.addresses.has(address)
+  require is_right(found.routes.ranges, address)
+
+  claim any range in outcome.ranges { range.covers(address) }
+  claim every range in outcome.ranges {
+    if range.covers(address) { range.center == address.center }
+  }
+
+  claim if deserved_verdict(found.routes.ranges, address) == :agreeing {
+    deserved_verdict(outcome.ranges, address) == :agreeing
+  }
+
+  claims_add_up(found, outcome, address)
+  prove every proposal in outcome.accepted { found.draft.edits.has(proposal) }
+  sparing_adds_up(outcome.accepted, address)
+}
+
+proof fn sparing_adds_up(proposals: [Edit], address: Address) {
+  require every proposal in proposals { edits.spares(proposal, address) }
+
+  spec before = claim_count(removed_by(proposals), address)
+  spec after = claim_count(added_by(proposals), address)
+  claim wrong_claim_count(added_by(proposals), address) == 0
+  claim after <= before and (after > 0 or before == 0)
+}
+
+// Counts the claims on an address in an outcome. The rows that are removed were really there.
+proof fn claims_add_up(found: Comparison, outcome: Outcome, address: Address) {
+  require is_outcome(found, outcome)
+
+  spec before = found.routes.ranges
+  spec removed = removed_by(outcome.accepted)
+  spec added = added_by(outcome.accepted)
+  claim claim_count(removed, address) <= claim_count(before, address)
+  claim claim_count(outcome.ranges, address) + claim_count(removed, address)
+    == claim_count(before, address) + claim_count(added, address)
+  claim wrong_claim_count(outcome.ranges, address) + wrong_claim_count(removed, address)
+    == wrong_claim_count(before, address) + wrong_claim_count(added, address)
+
+  any_choice_fits(found, outcome.accepted, outcome.rejected)
+  fewer_rows_claim_less(removed, before, address)
+}
+
+// Whichever edits are accepted, each finds the rows that it removes.
+pub proof fn any_choice_fits(found: Comparison, accepted: [Edit], rejected: [Edit]) {
+  require is_permutation(found.draft.edits, accepted + rejected)
+
+  claim edits.fit(accepted, found.routes.ranges)
+
+  prove every range: Range {
+    removed_by(accepted).count_of(range) <= removed_by(found.draft.edits).count_of(range)
+  } by {
+    removals_add_up(accepted, range)
+    removals_add_up(found.draft.edits, range)
+    permutation_sum(
+      found.draft.edits,
+      accepted + rejected,
+      proposal => proposal.removed.count_of(range),
+    )
+  }
+}
+
+proof fn removals_add_up(proposals: [Edit], range: Range) {
+  claim removed_by(proposals).count_of(range)
+    == proposals.sum(proposal => proposal.removed.count_of(range))
+}
+
+proof fn fewer_rows_claim_less(part: [Range], whole: [Range], address: Address) {
+  require every range: Range { part.count_of(range) <= whole.count_of(range) }
+  decreases part.size
+
+  claim claim_count(part, address) <= claim_count(whole, address)
+
+  if part.last() is some(last) {
+    prove whole.count_of(last) > 0
+    if whole.find(last) is some(at) {
+      fewer_rows_claim_less(part[..part.size - 1], whole.without(at), address)
+    }
+  }
+}
