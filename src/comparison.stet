@@ -13,6 +13,7 @@ pub type Comparison {
   claim every at, address in @addresses {
     @verdicts[at] == routing.deserved_verdict(@routes.ranges, address)
   }
+  claim edits.keep_every_number(@draft.edits)
   claim edits.fit(@draft.edits, @routes.ranges)
   claim every address in @addresses {
     every proposal in @draft.edits {

@@ -13,14 +13,30 @@ pub type Remedy =
 // `remedies` has a key for the position of each address that doesn't agree.
 pub data Draft { edits: List<Edit>, remedies: Map<Int, Remedy> }
 
+// Each of a group's numbers is in one of the redrawn ranges that the group owns.
+spec fn own_their_numbers(groups: [List<Range>], redrawn: [Range], owners: [Int]) -> Bool {
+  every owner, group in groups {
+    every number: Int {
+      if routing.has_number(group, number) {
+        any at, range in redrawn { owners.get(at) == owner and range.has(number) }
+      }
+    }
+  }
+}
+
 // Returns an edit for each group of ranges that changes, and one more for any new ranges. No range
 // is in two of them.
 fn street_edits(street: StreetId, ranges: [Range], wanted: [Point]) -> List<Edit> {
+  claim edits.keep_every_number(result)
+
   if ranges.is_empty() { return [] }
 
   var groups = splits.rival_groups(ranges, wanted)
   var redrawn = List<Range>(), owners = List<Int>()
   for owner, group in groups {
+    invariant owners.size == redrawn.size
+    invariant own_their_numbers(groups[..owner], redrawn, owners)
+
     redrawn.append(splits.redraw(group, wanted))
     owners.grow_to(redrawn.size, owner)
   }
@@ -31,7 +47,17 @@ fn street_edits(street: StreetId, ranges: [Range], wanted: [Point]) -> List<Edit
   groups.push([])
 
   var replacements = List.filled(groups.size, List<Range>())
-  for at, range in redrawn { replacements[owners[at]].push(range) }
+  prove own_their_numbers(groups, redrawn, owners)
+  for at, range in redrawn {
+    invariant replacements.size == groups.size
+    invariant every done in 0..at {
+      0 <= owners[done] < groups.size and replacements[owners[done]].has(redrawn[done])
+    }
+
+    replacements[owners[at]].push(range)
+  }
+
+  prove every owner, group in groups { routing.loses_no_number(group, replacements[owner]) }
 
   var proposals = List<Edit>()
   for owner, removed in groups {
@@ -50,6 +76,8 @@ fn Draft.add_street(
   verdicts: [Verdict],
   positions: [Int],
 ) {
+  claim if edits.keep_every_number(old @edits) { edits.keep_every_number(@edits) }
+
   street = addresses[positions[0]].street
   ranges = routes.on_street(street)
   wanted = points.of(positions.map(at => addresses[at]))
@@ -72,6 +100,8 @@ fn Draft.add_street(
 }
 
 fn propose(routes: RoutingTable, addresses: [Address], verdicts: [Verdict]) -> Draft {
+  claim edits.keep_every_number(result.edits)
+
   var by_street = Map<StreetId, List<Int>>()
   for at, address in addresses { by_street.get_or_insert(address.street, []).push(at) }
 
@@ -87,6 +117,7 @@ fn propose(routes: RoutingTable, addresses: [Address], verdicts: [Verdict]) -> D
 
 pub fn Draft.new(routes: RoutingTable, addresses: [Address], verdicts: [Verdict]) -> Draft {
   require verdicts.size == addresses.size
+  claim edits.keep_every_number(result.edits)
   claim edits.fit(result.edits, routes.ranges)
   claim every address in addresses {
     every proposal in result.edits {

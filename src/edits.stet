@@ -128,6 +128,10 @@ pub fn are_harmless(proposals: [Edit], routes: RoutingTable, addresses: [Address
   true
 }
 
+pub spec fn keep_every_number(proposals: [Edit]) -> Bool {
+  every proposal in proposals { routing.loses_no_number(proposal.removed, proposal.added) }
+}
+
 pub spec fn removed_by(proposals: [Edit]) -> [Range] {
   proposals.flat_map(proposal => proposal.removed)
 }

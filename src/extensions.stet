@@ -31,11 +31,21 @@ fn neighbors(ranges: [Range], number: Int, center: Str) -> List<Int> {
     .sorted_by(at => max(number - ranges[at].high, ranges[at].low - number))
 }
 
+// Each range is still in its place, with all the numbers that it had.
+pub spec fn have_only_grown(before: [Range], after: [Range]) -> Bool {
+  before.size <= after.size and every at, range in before {
+    after[at].side == range.side and after[at].low <= range.low and after[at].high >= range.high
+  }
+}
+
 // Extends the ranges in place. Where none can reach a point, it adds a new one at the end.
 pub fn cover(edit ranges: List<Range>, wanted: [Point]) {
   require not ranges.is_empty()
+  claim have_only_grown(old ranges, ranges)
 
   for point in wanted {
+    invariant have_only_grown(old ranges, ranges)
+
     if point.center is some(center) and not ranges.any(range => range.has(point.number)) {
       cover_number(edit ranges, point.number, center, wanted)
     }
@@ -43,6 +53,8 @@ pub fn cover(edit ranges: List<Range>, wanted: [Point]) {
 }
 
 fn cover_number(edit ranges: List<Range>, number: HouseNumber, center: Str, wanted: [Point]) {
+  claim have_only_grown(old ranges, ranges)
+
   for at in neighbors(ranges, number, center) {
     ranges[at] = extended(ranges[at], number, ranges, wanted) else continue
     return

@@ -35,6 +35,27 @@ pub proof fn a_right_address_stays_right(found: Comparison, outcome: Outcome, ad
   sparing_adds_up(outcome.accepted, address)
 }
 
+// `address` needn't be one of the county's, so this covers every number on every street.
+pub proof fn no_number_loses_its_center(found: Comparison, outcome: Outcome, address: Address) {
+  require is_outcome(found, outcome)
+
+  claim if claim_count(found.routes.ranges, address) > 0 {
+    claim_count(outcome.ranges, address) > 0
+  }
+
+  claims_add_up(found, outcome, address)
+  prove every proposal in outcome.accepted { found.draft.edits.has(proposal) }
+  keeping_adds_up(outcome.accepted, address)
+}
+
+proof fn keeping_adds_up(proposals: [Edit], address: Address) {
+  require edits.keep_every_number(proposals)
+
+  claim if claim_count(removed_by(proposals), address) > 0 {
+    claim_count(added_by(proposals), address) > 0
+  }
+}
+
 proof fn sparing_adds_up(proposals: [Edit], address: Address) {
   require every proposal in proposals { edits.spares(proposal, address) }
 

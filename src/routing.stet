@@ -52,6 +52,15 @@ pub fn Range.covers(self, address: Address) -> Bool {
 // Returns the part of this range that's from `low` to `high` on `side`, or none if that part has no
 // numbers. Both of its ends are numbers that it has.
 pub fn Range.part(self, low: Int, high: Int, side: Side) -> Range? {
+  claim every number: Int {
+    (result is some(piece) and piece.has(number))
+      == (@has(number) and low <= number <= high and side.has(number))
+  }
+
+  claim if result is some(piece) {
+    piece.side == if side == :both { @side } else { side }
+  }
+
   if @side != :both and side != :both and @side != side { return none }
   shared_side = if side == :both { @side } else { side }
   var first = max(low, @low), last = min(high, @high)
@@ -59,6 +68,17 @@ pub fn Range.part(self, low: Int, high: Int, side: Side) -> Range? {
   if not shared_side.has(first) { first += 1 }
   if not shared_side.has(last) { last -= 1 }
   if first > last { none } else { Range { ..self, side: shared_side, low: first, high: last } }
+}
+
+pub spec fn has_number(ranges: [Range], number: Int) -> Bool {
+  any range in ranges { range.has(number) }
+}
+
+// This is about every number, whether or not the county lists it.
+pub spec fn loses_no_number(before: [Range], after: [Range]) -> Bool {
+  every number: Int {
+    if has_number(before, number) { has_number(after, number) }
+  }
 }
 
 pub spec fn claim_count(ranges: [Range], address: Address) -> Int {

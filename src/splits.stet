@@ -1,7 +1,7 @@
 // Redraws one street's ranges, within the numbers that they already cover, so that each point has
 // just one range and the right center.
 import ./points { Point }
-import ./routing { Range, Side }
+import ./routing { Range, Side, has_number, loses_no_number }
 
 // Groups the ranges that claim an undisputed point together. A group is redrawn in one edit, so
 // that no edit relies on another being accepted.
@@ -34,6 +34,8 @@ fn needs_redrawing(group: [Range], point: Point) -> Bool {
 
 // Returns what should replace a group, which is the group itself if nothing is wrong with it.
 pub fn redraw(group: [Range], wanted: [Point]) -> List<Range> {
+  claim loses_no_number(group, result)
+
   own = wanted.filter(point => group.any(range => range.has(point.number)))
   if not own.any(point => needs_redrawing(group, point)) { return group }
 
@@ -45,6 +47,11 @@ pub fn redraw(group: [Range], wanted: [Point]) -> List<Range> {
 }
 
 fn redraw_side(group: [Range], wanted: [Point], side: Side) -> List<Range> {
+  proved require side != :both or every range in group { range.side == :both }
+  claim every number: Int {
+    if side.has(number) and has_number(group, number) { has_number(result, number) }
+  }
+
   ranges = group.filter_map(range => range.part(range.low, range.high, side))
   moves = stretches(ranges, wanted.filter(point => side.has(point.number)))
   join_neighbors(ranges.flat_map(range => cut(range, moves)))
@@ -95,8 +102,20 @@ fn stretches(ranges: [Range], wanted: [Point]) -> List<Stretch> {
 
 // Cuts a range at the ends of the stretches. What lies outside them keeps its center.
 fn cut(range: Range, moves: [Stretch]) -> List<Range> {
+  claim every number: Int {
+    if range.has(number) { has_number(result, number) }
+  }
+
+  claim every piece in result { piece.side == range.side }
+
   var pieces = List<Range>(), next: Int = range.low
   for stretch in moves {
+    invariant every number: Int {
+      if range.has(number) and number < next { has_number(pieces, number) }
+    }
+
+    invariant every piece in pieces { piece.side == range.side }
+
     inside = range.part(stretch.low, stretch.high, :both) else continue
     if range.part(next, stretch.low - 1, :both) is some(before) { pieces.push(before) }
     pieces.push(Range { ..inside, center: stretch.center })
@@ -109,9 +128,24 @@ fn cut(range: Range, moves: [Stretch]) -> List<Range> {
 
 // Joins pieces that have one center, if they overlap or touch. They're all on the same side.
 fn join_neighbors(take pieces: List<Range>) -> List<Range> {
+  proved require every a in pieces {
+    every b in pieces { a.side == b.side }
+  }
+
+  claim loses_no_number(old pieces, result)
+
   pieces.sort_by(piece => (piece.center[..], piece.low))
+  spec sorted = pieces
   var joined = List<Range>()
-  for piece in take pieces {
+  for at, piece in take pieces {
+    invariant loses_no_number(sorted[..at], joined)
+    invariant if joined.last() is some(latest) {
+      every later in at..sorted.size {
+        latest.side == sorted[later].side
+          and (latest.center != sorted[later].center or latest.low <= sorted[later].low)
+      }
+    }
+
     step = if piece.side == :both { 1 } else { 2 }
     if edit joined.last() is some(last)
         and last.center == piece.center
