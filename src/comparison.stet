@@ -13,6 +13,9 @@ pub type Comparison {
   claim every at, address in @addresses {
     @verdicts[at] == routing.deserved_verdict(@routes.ranges, address)
   }
+  // Every address that doesn't agree has an edit, or a true reason to be left for a person.
+  claim every at, verdict in @verdicts { verdict == :agreeing or @draft.remedies.has(at) }
+  claim draft.are_justified(@draft.remedies, @routes.ranges, @addresses, @verdicts)
   claim edits.keep_every_number(@draft.edits)
   claim edits.fit(@draft.edits, @routes.ranges)
   claim every address in @addresses {

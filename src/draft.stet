@@ -13,6 +13,38 @@ pub type Remedy =
 // `remedies` has a key for the position of each address that doesn't agree.
 pub data Draft { edits: List<Edit>, remedies: Map<Int, Remedy> }
 
+// An address is only left for a person for the reason that's given.
+pub spec fn is_justified(
+  remedy: Remedy,
+  ranges: [Range],
+  addresses: [Address],
+  address: Address,
+) -> Bool {
+  match remedy {
+    :fixed_by(_) => true
+    :unknown_street => every range in ranges { range.street != address.street }
+    :disputed => any other in addresses {
+      other.street == address.street
+        and other.number == address.number
+        and other.center != address.center
+    }
+  }
+}
+
+// Each remedy is for an address that doesn't agree, and is justified.
+pub spec fn are_justified(
+  remedies: Map<Int, Remedy>,
+  ranges: [Range],
+  addresses: [Address],
+  verdicts: [Verdict],
+) -> Bool {
+  every at, remedy in remedies {
+    0 <= at < addresses.size
+      and verdicts.get(at) != :agreeing
+      and is_justified(remedy, ranges, addresses, addresses[at])
+  }
+}
+
 // Each of a group's numbers is in one of the redrawn ranges that the group owns.
 spec fn own_their_numbers(groups: [List<Range>], redrawn: [Range], owners: [Int]) -> Bool {
   every owner, group in groups {
@@ -76,13 +108,32 @@ fn Draft.add_street(
   verdicts: [Verdict],
   positions: [Int],
 ) {
+  proved require verdicts.size == addresses.size
+  proved require every at in positions { 0 <= at < addresses.size }
+  proved require every at in positions { addresses[at].street == addresses[positions[0]].street }
+  proved require are_justified(@remedies, routes.ranges, addresses, verdicts)
+  claim are_justified(@remedies, routes.ranges, addresses, verdicts)
+  claim every at: Int {
+    if (old @remedies).has(at) { @remedies.has(at) }
+  }
+
+  claim every at in positions { verdicts[at] == :agreeing or @remedies.has(at) }
   claim if edits.keep_every_number(old @edits) { edits.keep_every_number(@edits) }
 
   street = addresses[positions[0]].street
   ranges = routes.on_street(street)
   wanted = points.of(positions.map(at => addresses[at]))
   proposals = street_edits(street, ranges, wanted)
-  for at in positions {
+  for done, at in positions {
+    invariant are_justified(@remedies, routes.ranges, addresses, verdicts)
+    invariant every other: Int {
+      if (old @remedies).has(other) { @remedies.has(other) }
+    }
+
+    invariant every other in positions[..done] {
+      verdicts[other] == :agreeing or @remedies.has(other)
+    }
+
     if verdicts[at] == :agreeing { continue }
     address = addresses[at]
     @remedies[at] = if ranges.is_empty() {
@@ -100,13 +151,32 @@ fn Draft.add_street(
 }
 
 fn propose(routes: RoutingTable, addresses: [Address], verdicts: [Verdict]) -> Draft {
+  proved require verdicts.size == addresses.size
   claim edits.keep_every_number(result.edits)
+  claim are_justified(result.remedies, routes.ranges, addresses, verdicts)
+  claim every at, verdict in verdicts { verdict == :agreeing or result.remedies.has(at) }
 
   var by_street = Map<StreetId, List<Int>>()
-  for at, address in addresses { by_street.get_or_insert(address.street, []).push(at) }
+  for at, address in addresses {
+    invariant every street, positions in by_street {
+      every other in positions { 0 <= other < at and addresses[other].street == street }
+    }
+
+    invariant every other in 0..at {
+      by_street.get(addresses[other].street) is some(positions) and positions.has(other)
+    }
+
+    by_street.get_or_insert(address.street, []).push(at)
+  }
 
   var draft = Draft { edits: [], remedies: Map() }
   for _, positions in by_street {
+    invariant edits.keep_every_number(draft.edits)
+    invariant are_justified(draft.remedies, routes.ranges, addresses, verdicts)
+    invariant every at, address in addresses {
+      _rest.has(address.street) or verdicts[at] == :agreeing or draft.remedies.has(at)
+    }
+
     if positions.any(at => verdicts[at] != :agreeing) {
       draft.add_street(routes, addresses, verdicts, positions)
     }
@@ -118,6 +188,8 @@ fn propose(routes: RoutingTable, addresses: [Address], verdicts: [Verdict]) -> D
 pub fn Draft.new(routes: RoutingTable, addresses: [Address], verdicts: [Verdict]) -> Draft {
   require verdicts.size == addresses.size
   claim edits.keep_every_number(result.edits)
+  claim are_justified(result.remedies, routes.ranges, addresses, verdicts)
+  claim every at, verdict in verdicts { verdict == :agreeing or result.remedies.has(at) }
   claim edits.fit(result.edits, routes.ranges)
   claim every address in addresses {
     every proposal in result.edits {
