@@ -16,6 +16,7 @@ pub type Comparison {
   // Every address that doesn't agree has an edit, or a true reason to be left for a person.
   claim every at, verdict in @verdicts { verdict == :agreeing or @draft.remedies.has(at) }
   claim draft.are_justified(@draft.remedies, @routes.ranges, @addresses, @verdicts)
+  claim draft.keeps_promises(@draft, @routes.ranges, @addresses)
   claim edits.keep_every_number(@draft.edits)
   claim edits.fit(@draft.edits, @routes.ranges)
   claim every address in @addresses {

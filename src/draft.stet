@@ -185,11 +185,33 @@ fn propose(routes: RoutingTable, addresses: [Address], verdicts: [Verdict]) -> D
   draft
 }
 
+pub spec fn keeps_promises(draft: Draft, ranges: [Range], addresses: [Address]) -> Bool {
+  every at, remedy in draft.remedies {
+    if remedy is :fixed_by(position) {
+      addresses.get(at) is some(address) and edits.fixes(draft.edits, position, ranges, address)
+    }
+  }
+}
+
+fn Draft.fixes_what_it_says(self, routes: RoutingTable, addresses: [Address]) -> Bool {
+  claim result == keeps_promises(self, routes.ranges, addresses)
+
+  all_added = RoutingTable(@edits.flat_map(proposal => proposal.added))
+  for at, remedy in @remedies {
+    :fixed_by(position) = remedy else continue
+    address = addresses.get(at) else return false
+    if not edits.is_fix(@edits, position, routes, all_added, address) { return false }
+  }
+
+  true
+}
+
 pub fn Draft.new(routes: RoutingTable, addresses: [Address], verdicts: [Verdict]) -> Draft {
   require verdicts.size == addresses.size
   claim edits.keep_every_number(result.edits)
   claim are_justified(result.remedies, routes.ranges, addresses, verdicts)
   claim every at, verdict in verdicts { verdict == :agreeing or result.remedies.has(at) }
+  claim keeps_promises(result, routes.ranges, addresses)
   claim edits.fit(result.edits, routes.ranges)
   claim every address in addresses {
     every proposal in result.edits {
@@ -204,6 +226,10 @@ pub fn Draft.new(routes: RoutingTable, addresses: [Address], verdicts: [Verdict]
 
   if not edits.are_harmless(draft.edits, routes, addresses) {
     panic("no drafted edit disturbs an address that's already right")
+  }
+
+  if not draft.fixes_what_it_says(routes, addresses) {
+    panic("each edit fixes the addresses that it's said to")
   }
 
   draft

@@ -150,3 +150,26 @@ test "a range that's both split and extended has one edit" {
   expect draft.edits.map(proposal => samples.show(proposal.added))
     == ["odd 101-299 A, odd 301-411 B"]
 }
+
+// Says that the first edit fixes number 5, which two ranges claim and which should go to B.
+fn passes_as_a_fix(removed: [Int], added: [Range], added_elsewhere: [Range] = []) -> Bool {
+  routes = RoutingTable([range(:odd, 1, 5, "A"), range(:odd, 5, 9, "B")])
+  draft = Draft {
+    edits: [
+      Edit { street: 0, removed: removed.map(at => routes.ranges[at]), added },
+      Edit { street: 0, removed: [], added: added_elsewhere },
+    ],
+    remedies: Map.of_pairs([(0, Remedy.fixed_by(0))]),
+  }
+
+  draft.fixes_what_it_says(routes, [address(5, "B")])
+}
+
+test "the check refuses a fix that leaves a rival, misses, or is undone by another edit" {
+  trimmed = [range(:odd, 1, 3, "A"), range(:odd, 5, 9, "B")]
+  expect passes_as_a_fix([0, 1], trimmed)
+  expect not passes_as_a_fix([1], trimmed)
+  expect not passes_as_a_fix([0, 1], [range(:odd, 1, 9, "A")])
+  expect not passes_as_a_fix([0, 1], [range(:odd, 7, 9, "B")], [range(:odd, 5, 5, "B")])
+  expect not passes_as_a_fix([0, 1], trimmed, [range(:odd, 5, 5, "A")])
+}

@@ -159,3 +159,29 @@ pub fn can_all_be_applied(proposals: [Edit], routes: RoutingTable) -> Bool {
   removed = RoutingTable(proposals.flat_map(proposal => proposal.removed))
   removed.ranges.all(range => count_copies(removed, range) <= count_copies(routes, range))
 }
+
+// The edit at `position` removes every range that claims the address, and adds one for the county's
+// center. No other edit claims it again.
+pub spec fn fixes(proposals: [Edit], position: Int, ranges: [Range], address: Address) -> Bool {
+  proposals.get(position) is some(proposal)
+    and claim_count(proposal.removed, address) == claim_count(ranges, address)
+    and routing.deserved_verdict(proposal.added, address) == :agreeing
+    and claim_count(added_by(proposals), address) == 1
+}
+
+// `all_added` has the ranges that all of the edits add.
+pub fn is_fix(
+  proposals: [Edit],
+  position: Int,
+  routes: RoutingTable,
+  all_added: RoutingTable,
+  address: Address,
+) -> Bool {
+  proved require all_added.ranges == added_by(proposals)
+  claim result == fixes(proposals, position, routes.ranges, address)
+
+  proposal = proposals.get(position) else return false
+  count_claims(proposal.removed, address) == count_claims(routes.on_street(address.street), address)
+    and routing.judge(proposal.added, address) == :agreeing
+    and count_claims(all_added.on_street(address.street), address) == 1
+}

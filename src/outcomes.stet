@@ -48,6 +48,85 @@ pub proof fn no_number_loses_its_center(found: Comparison, outcome: Outcome, add
   keeping_adds_up(outcome.accepted, address)
 }
 
+// Accepting the edit that the report names is enough, whatever becomes of the others.
+pub proof fn the_named_edit_fixes_an_address(
+  found: Comparison,
+  outcome: Outcome,
+  at: Int,
+  position: Size,
+) {
+  require is_outcome(found, outcome), found.draft.remedies.get(at) == :fixed_by(position)
+  require outcome.accepted.has(found.draft.edits[position])
+
+  claim deserved_verdict(outcome.ranges, found.addresses[at]) == :agreeing
+
+  spec address = found.addresses[at]
+  spec fix = found.draft.edits[position]
+  claims_add_up(found, outcome, address)
+  claims_by_edit(outcome.accepted, address)
+  claims_by_edit(found.draft.edits, address)
+  permutation_sum(
+    found.draft.edits,
+    outcome.accepted + outcome.rejected,
+    proposal => claim_count(proposal.added, address),
+  )
+  prove claim_count(removed_by(outcome.accepted), address) >= claim_count(fix.removed, address)
+  prove claim_count(added_by(outcome.accepted), address) == 1
+  prove claim_count(outcome.ranges, address) == 1
+  agreeing_takes_one_right_claim(fix.added, address)
+  agreeing_takes_one_right_claim(outcome.ranges, address)
+  prove every range in fix.added { outcome.ranges.has(range) } by {
+    an_added_row_is_there(found, outcome, fix, range)
+  }
+}
+
+pub proof fn accepting_every_edit_mends_the_table(found: Comparison, outcome: Outcome, at: Size) {
+  require is_outcome(found, outcome), outcome.rejected.is_empty(), at < found.addresses.size
+
+  claim deserved_verdict(outcome.ranges, found.addresses[at]) == :agreeing
+    or found.draft.remedies.get(at) is some(:disputed | :unknown_street)
+
+  if found.draft.remedies.get(at) is some(:fixed_by(position)) {
+    the_named_edit_fixes_an_address(found, outcome, at, position)
+  }
+
+  if found.verdicts[at] == :agreeing {
+    a_right_address_stays_right(found, outcome, found.addresses[at])
+  }
+}
+
+proof fn agreeing_takes_one_right_claim(ranges: [Range], address: Address) {
+  claim (deserved_verdict(ranges, address) == :agreeing)
+    == (claim_count(ranges, address) == 1
+      and any range in ranges { range.covers(address) and range.center == address.center })
+
+  prove claim_count(ranges, address)
+    == wrong_claim_count(ranges, address)
+      + ranges.count(range => range.covers(address) and range.center == address.center)
+}
+
+proof fn an_added_row_is_there(found: Comparison, outcome: Outcome, proposal: Edit, range: Range) {
+  require is_outcome(found, outcome), outcome.accepted.has(proposal), proposal.added.has(range)
+
+  claim outcome.ranges.has(range)
+
+  any_choice_fits(found, outcome.accepted, outcome.rejected)
+  prove added_by(outcome.accepted).has(range)
+  permutation_count_of(
+    outcome.ranges + removed_by(outcome.accepted),
+    found.routes.ranges + added_by(outcome.accepted),
+    range,
+  )
+  prove outcome.ranges.count_of(range) > 0
+}
+
+proof fn claims_by_edit(proposals: [Edit], address: Address) {
+  claim claim_count(removed_by(proposals), address)
+    == proposals.sum(proposal => claim_count(proposal.removed, address))
+  claim claim_count(added_by(proposals), address)
+    == proposals.sum(proposal => claim_count(proposal.added, address))
+}
+
 proof fn keeping_adds_up(proposals: [Edit], address: Address) {
   require edits.keep_every_number(proposals)
 
