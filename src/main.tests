@@ -1,5 +1,8 @@
 // These tests run the real main on a simulated machine.
+import csv
+import random
 import server/scenarios { CommandResult, run_command, write_file }
+import ./counties { County, center_of, number_in }
 
 fn with_files(ranges: Str, addresses: Str, scene: fn()) {
   scenarios.run(main, autostart: false, files: [("r", ranges), ("a", addresses)], scene)
@@ -195,5 +198,98 @@ test "the addresses and the edits can be listed as CSV" with scenarios {
 test "a name can't run as a spreadsheet formula" with scenarios {
   with_files(mill_ranges, "number,street,center\n101,Mill Rd,=1+1\n", () => {
     expect run_command("r a --csv {each("addresses", "edits")}").stdout.contains("'=1+1")
+  })
+}
+
+fn output_for(county: County, options: Str) -> Text {
+  write_file("r", county.ranges_file())
+  write_file("a", county.addresses_file())
+  write_file("n", county.aliases_file())
+  outcome = run_command("r a --aliases n {options}")
+  all_agree = county.verdicts().all(verdict => verdict == "agreeing")
+  expect outcome.exit_code == (if all_agree { 0 } else { 1 }) and outcome.stderr == ""
+  outcome.stdout
+}
+
+fn rows_for(county: County, listing: Str) -> List<List<Text>> {
+  csv.rows(output_for(county, "--csv {listing}"), ',')[1..]
+}
+
+fn single_spaced(line: Str) -> Text { line.words().list().join(" ") }
+
+// The report has to say what the two listings do, and no more.
+fn expect_same_report(county: County, listed: [List<Text>], steps: [List<Text>]) {
+  var lines: List<Text> = ["County addresses"]
+  kinds = ["agreeing", "uncovered", "claimed twice", "misrouted"]
+  for kind in kinds { lines.push("{kind} {listed.count(row => row[2] == kind)}") }
+  lines.push("total {county.homes.size}")
+  for kind in kinds[1..] {
+    rows = listed.filter(row => row[2] == kind)
+    if rows.is_empty() { continue }
+    lines.append(["Addresses {kind}", "line address county says routed to fix"])
+    for row in rows { lines.push("{row[0]} {row[1]} {row[3]} {row[4]} {row[5]}") }
+  }
+
+  for own in steps.chunks_by(step => step[0]) {
+    lines.push("Edit {own[0][0]}")
+    for step in own {
+      line = if step[2] == "" { "" } else { "(line {step[2]})" }
+      lines.push("{step[1]} {step[3]} {step[5]}-{step[6]} {step[7]} {step[8]} {line}")
+    }
+  }
+
+  printed = output_for(county, "").lines().filter(line => not line.is_empty())
+  expect printed.map(
+    line => single_spaced(if line.starts_with("Edit") { line.cut(':').0 } else { line })
+  ) == lines.map(line => single_spaced(line))
+}
+
+// Follows the accepted edits as they were printed, and looks at where calls go then.
+fn expect_safe_choice(county: County, listed: [List<Text>], accepted: [List<Text>]) {
+  (before, after) = (county.calls(), county.following(accepted).calls())
+  for place, _ in before { expect after.has(place) }
+  for at, home in county.homes {
+    (was, now) = (county.centers_for(before, home), county.centers_for(after, home))
+    wanted = center_of(home.center)
+    if Set.of(was) == Set.of([wanted]) { expect Set.of(now) == Set.of([wanted]) }
+    if was == [wanted] or accepted.any(step => listed[at][5] == "edit {step[0]}") {
+      expect now == [wanted]
+    }
+  }
+}
+
+fn expect_sound_output(county: County, edit rng: random.Rng) {
+  listed = rows_for(county, "addresses")
+  steps = rows_for(county, "edits")
+  expect listed.map(row => number_in(row[0])) == List.filled_by(county.homes.size, at => at + 2)
+  expect listed.map(row => row[2]) == county.verdicts()
+  expect_same_report(county, listed, steps)
+
+  proposals = steps.group_by(step => step[0]).values()
+  for proposal in proposals { expect_safe_choice(county, listed, proposal) }
+  expect_safe_choice(county, listed, proposals.filter(_ => rng.below(2) == 0).flat_map(own => own))
+  expect_safe_choice(county, listed, steps)
+
+  mended = county.following(steps)
+  verdicts = mended.verdicts()
+  for at, home in county.homes {
+    fix = listed[at][5]
+    if listed[at][2] == "agreeing" {
+      expect fix == ""
+    } else if county.excuse(home) is some(excuse) {
+      expect fix.starts_with("by hand") and fix.contains(excuse)
+    } else {
+      expect fix.starts_with("edit ") and verdicts[at] == "agreeing"
+    }
+  }
+
+  expect rows_for(mended, "edits").is_empty()
+}
+
+test "the printed edits mend counties that have towns, aliases and several spellings" (seed: u64)
+    with scenarios {
+  with_files("", "", () => {
+    var rng = random.new(seed)
+    for _ in 0..3 { expect_sound_output(County.draw(edit rng), edit rng) }
   })
 }

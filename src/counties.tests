@@ -1,0 +1,188 @@
+// Small random counties, written out as the files that a user would have, and a plain model of
+// where their calls go. Nothing here uses the program's own code.
+import random { Rng }
+
+// Each entry has the ways to write one name.
+const names: List<List<Text>> = [
+  ["Mill Rd", "MILL ROAD", "mill  rd."],
+  ["N Mill Rd", "North Mill Road", "N. MILL RD"],
+  ["S Mill Rd", "South Mill Road"],
+  ["Mill Rd N", "Mill Road North"],
+  ["St Johns Ln", "Saint John's Lane"],
+]
+
+const towns: List<List<Text>> = [["Ash", "ASH"], ["Elm", "elm"]]
+const centers: List<List<Text>> = [["North", "NORTH"], ["Bay Fire", "bay  fire"], ["Harbor"]]
+const sides: List<List<Text>> = [["even", "E"], ["odd", "o"], ["both", "Both", "B"]]
+
+const last_number = 16
+
+fn meaning(entries: [List<Text>], written: Str) -> Int {
+  entries.find_where(entry => entry.has(written)) else panic("nobody wrote \"{written}\"")
+}
+
+fn pick(edit rng: Rng, choices: [Text]) -> Text { choices[rng.below(choices.size)] }
+
+fn any_of(edit rng: Rng, entries: [List<Text>]) -> Text {
+  entry = rng.below(entries.size)
+  pick(edit rng, entries[entry])
+}
+
+// These hold their cells as they're written. An alias's town may be blank.
+pub data Row { street: Text, town: Text, low: Int, high: Int, side: Text, center: Text }
+pub data Home { number: Int, unit: Text, street: Text, town: Text, center: Text }
+pub data Alias { former: Text, current: Text, town: Text }
+
+pub data County { rows: List<Row>, homes: List<Home>, aliases: List<Alias> }
+
+// A name is only renamed to one that's later in `order`, so there are no circles.
+fn draw_aliases(edit rng: Rng) -> List<Alias> {
+  var order = copy names, aliases = List<Alias>()
+  rng.shuffle(edit order)
+  for at in 0..order.size - 1 {
+    for town in ["", any_of(edit rng, towns)] {
+      if rng.below(3) > 0 { continue }
+      later = at + 1 + rng.below(order.size - at - 1)
+      aliases.push(Alias {
+        former: pick(edit rng, order[at]),
+        current: pick(edit rng, order[later]),
+        town,
+      })
+    }
+  }
+
+  rng.shuffle(edit aliases)
+  aliases
+}
+
+pub fn County.draw(edit rng: Rng) -> County {
+  var county = County { rows: [], homes: [], aliases: draw_aliases(edit rng) }
+  for _ in 0..rng.below(16) {
+    low = rng.below(last_number)
+    county.rows.push(Row {
+      street: any_of(edit rng, names),
+      town: any_of(edit rng, towns),
+      low,
+      high: min(low + rng.below(12), last_number),
+      side: any_of(edit rng, sides),
+      center: any_of(edit rng, centers),
+    })
+  }
+
+  for _ in 0..rng.below(40) {
+    county.homes.push(Home {
+      number: rng.below(last_number + 1),
+      unit: pick(edit rng, ["", "", "A", " 1/2"]),
+      street: any_of(edit rng, names),
+      town: any_of(edit rng, towns),
+      center: any_of(edit rng, centers),
+    })
+  }
+
+  county
+}
+
+pub fn County.ranges_file(self) -> Text {
+  "street,town,low,high,side,center\n"
+    + @rows.map(it => "{it.street},{it.town},{it.low},{it.high},{it.side},{it.center}\n").join("")
+}
+
+pub fn County.addresses_file(self) -> Text {
+  "center,number,street,town\n"
+    + @homes.map(it => "{it.center},{it.number}{it.unit},{it.street},{it.town}\n").join("")
+}
+
+pub fn County.aliases_file(self) -> Text {
+  "former,current,town\n" + @aliases.map(it => "{it.former},{it.current},{it.town}\n").join("")
+}
+
+// A town and a current name, by their positions in the lists above.
+pub type Street = (Int, Int)
+
+pub fn County.street(self, town: Str, street: Str) -> Street {
+  place = meaning(towns, town)
+  var name = meaning(names, street)
+  loop {
+    renamings = @aliases.filter(it => names[name].has(it.former))
+    alias = renamings.first_where(it => towns[place].has(it.town))
+      else renamings.first_where(it => it.town == "")
+      else return (place, name)
+    name = meaning(names, alias.current)
+  }
+}
+
+pub fn center_of(written: Str) -> Int { meaning(centers, written) }
+
+// The centers that a call from each house number would go to.
+pub type Calls = Map<(Street, Int), List<Int>>
+
+pub fn County.calls(self) -> Calls {
+  var calls = Calls()
+  for row in @rows {
+    street = @street(row.town, row.street)
+    side = meaning(sides, row.side)
+    for number in row.low..=row.high {
+      if side == 2 or side == number % 2 {
+        calls.get_or_insert((street, number), []).push(center_of(row.center))
+      }
+    }
+  }
+
+  calls
+}
+
+pub fn County.centers_for(self, calls: Calls, home: Home) -> List<Int> {
+  calls.get((@street(home.town, home.street), home.number)) else []
+}
+
+pub fn County.verdicts(self) -> List<Text> {
+  calls = @calls()
+  @homes.map(home => match @centers_for(calls, home) {
+    [] => "uncovered"
+    [center] => if center == center_of(home.center) { "agreeing" } else { "misrouted" }
+    else => "claimed twice"
+  })
+}
+
+// Returns the words that should explain why no edit can fix this home, if none can.
+pub fn County.excuse(self, home: Home) -> Text? {
+  street = @street(home.town, home.street)
+  if not @rows.any(row => @street(row.town, row.street) == street) { return "no such street" }
+  is_disputed = @homes.any(other => {
+    other.number == home.number
+      and center_of(other.center) != center_of(home.center)
+      and @street(other.town, other.street) == street
+  })
+
+  if is_disputed { "more than one center" } else { none }
+}
+
+// Does what a person would with these rows of `--csv edits`.
+pub fn County.following(self, steps: [List<Text>]) -> County {
+  var gone = Set<Int>(), added = List<Row>()
+  for step in steps {
+    [_, action, line, street, town, low, high, side, center] = step else panic("a step has 9 cells")
+    row = Row { street, town, low: number_in(low), high: number_in(high), side, center }
+    if action == "add" {
+      added.push(row)
+      continue
+    }
+
+    at = number_in(line) - 2
+    named = @rows[at]
+    expect (row.street, row.town, center_of(center))
+      == (named.street, named.town, center_of(named.center))
+    expect meaning(sides, side) == meaning(sides, named.side)
+    expect (row.low, row.high) == (named.low, named.high)
+    if action != "keep" { expect action == "remove" and gone.add(at) }
+  }
+
+  var rows = List<Row>()
+  for at, row in @rows {
+    if not gone.has(at) { rows.push(row) }
+  }
+
+  County { ..self, rows: rows + added }
+}
+
+pub fn number_in(cell: Str) -> Int { cell.to_int() else panic("\"{cell}\" isn't a number") }
