@@ -38,7 +38,8 @@
   name. So E St isn't East St, and Avenue N isn't Avenue North.
 - An alias renames one whole name, in both files: one for Mill Rd says nothing about N Mill Rd.
   Renamings are followed to the latest, and a town's own comes before one for every town. A name with
-  two current names is refused, and so is a circle.
+  two current names is refused, and so is a circle. An alias between two spellings of one name is
+  ignored, so it doesn't exempt a town from a renaming.
 - An extension takes only numbers that no range has, and never passes over another center's address.
   The closer of the center's ranges is extended, however far away it is.
 - Ranges that claim the same address are redrawn in one edit. Overlaps are only reported where the

@@ -62,3 +62,44 @@ test "aliases that are accepted give every name a current one" (
     for street in Street.all { expect names.street_id(town.name, street.name) is not none }
   }
 }
+
+type Renamings = List<(Street, Street, Town)> where it.size <= 6
+
+// Returns none if the renamings never end.
+fn latest_name(rows: Renamings, town: Town, street: Street) -> Street? {
+  var name = street
+  for _ in Street.all {
+    own = rows.filter(row => row.0 == name and row.1 != name)
+    row = own.first_where(it => it.2 == town)
+      else own.first_where(it => it.2 == :anywhere)
+      else return name
+    name = row.1
+  }
+
+  none
+}
+
+test "aliases are refused, or join streets, just when a plain list of them says so" (
+  rows: Renamings,
+) {
+  text = rows
+    .map(((former, current, town)) => {
+      "{former.name},{current.name},{if town == :anywhere { "" } else { town.name }}\n"
+    })
+    .join("")
+
+  changes = rows.filter(row => row.0 != row.1)
+  has_fork = changes.any(a => changes.any(b => a.0 == b.0 and a.2 == b.2 and a.1 != b.1))
+  has_circle = Town.all.any(town => Street.all.any(name => latest_name(rows, town, name) is none))
+  expect mistakes_in(text).is_empty() == not (has_fork or has_circle)
+  if has_fork or has_circle { return }
+
+  for town in Town.all {
+    for a in Street.all {
+      for b in Street.all {
+        expect are_joined(text, a.name, b.name, town.name)
+          == (latest_name(rows, town, a) == latest_name(rows, town, b))
+      }
+    }
+  }
+}
