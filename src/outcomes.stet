@@ -17,6 +17,26 @@ pub spec fn is_outcome(found: Comparison, outcome: Outcome) -> Bool {
     )
 }
 
+// The rows that are left once each of `removed` has been struck out.
+spec fn struck_out(ranges: [Range], removed: [Range]) -> [Range] {
+  decreases removed.size
+
+  last = removed.last() else return ranges
+  rest = struck_out(ranges, removed[..removed.size - 1])
+  if rest.find(last) is some(at) { rest.without(at) } else { rest }
+}
+
+// Every choice has an outcome, so the claims below leave none out.
+pub proof fn every_choice_has_an_outcome(found: Comparison, accepted: [Edit], rejected: [Edit]) {
+  require is_permutation(found.draft.edits, accepted + rejected)
+
+  spec ranges = struck_out(found.routes.ranges, removed_by(accepted)) + added_by(accepted)
+  claim is_outcome(found, Outcome { accepted, rejected, ranges })
+
+  any_choice_fits(found, accepted, rejected)
+  striking_out_subtracts(found.routes.ranges, removed_by(accepted))
+}
+
 pub proof fn a_right_address_stays_right(found: Comparison, outcome: Outcome, address: Address) {
   require is_outcome(found, outcome), found.addresses.has(address)
   require is_right(found.routes.ranges, address)
@@ -196,5 +216,19 @@ proof fn fewer_rows_claim_less(part: [Range], whole: [Range], address: Address) 
     if whole.find(last) is some(at) {
       fewer_rows_claim_less(part[..part.size - 1], whole.without(at), address)
     }
+  }
+}
+
+proof fn striking_out_subtracts(ranges: [Range], removed: [Range]) {
+  require every range: Range { removed.count_of(range) <= ranges.count_of(range) }
+  decreases removed.size
+
+  claim every range: Range {
+    struck_out(ranges, removed).count_of(range) + removed.count_of(range) == ranges.count_of(range)
+  }
+
+  if removed.last() is some(last) {
+    striking_out_subtracts(ranges, removed[..removed.size - 1])
+    prove struck_out(ranges, removed[..removed.size - 1]).count_of(last) > 0
   }
 }
