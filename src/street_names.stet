@@ -19,7 +19,11 @@ pub table direction_of(word: Str) -> Direction? {
 pub fn is_direction(text: Str) -> Bool {
   var word = ""
   for c in text.chars {
-    if c is 'a'..='z' | 'A'..='Z' | '0'..='9' { word.push_char(c.lower_ascii()) }
+    if c is not 'a'..='z' | 'A'..='Z' | '0'..='9' { continue }
+
+    // Every unused cell comes here, and most can be ruled out before any text is built.
+    if word.is_empty() and c.lower_ascii() is not 'n' | 's' | 'e' | 'w' { return false }
+    word.push_char(c.lower_ascii())
   }
 
   direction_of(word) is not none

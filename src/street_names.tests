@@ -33,6 +33,7 @@ test "a direction that's added, changed or moved makes another street" {
   j = each(0..8)
   a = spellings[i][each(0, 1)]
   b = spellings[j][each(0, 1)]
+  expect is_direction(a)
   expect is_same("{a} Main St", "{b} Main St") == (i == j)
   expect is_same("Main St {a}", "Main St {b}") == (i == j)
   expect not is_same("{a} Main St", "Main St {b}")
