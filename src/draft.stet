@@ -67,7 +67,6 @@ fn street_edits(street: StreetId, ranges: [Range], wanted: [Point]) -> List<Edit
   var redrawn = List<Range>(), owners = List<Int>()
   for owner, group in groups {
     invariant owners.size == redrawn.size
-    invariant own_their_numbers(groups[..owner], redrawn, owners)
 
     redrawn.append(splits.redraw(group, wanted))
     owners.grow_to(redrawn.size, owner)
@@ -89,6 +88,7 @@ fn street_edits(street: StreetId, ranges: [Range], wanted: [Point]) -> List<Edit
     replacements[owners[at]].push(range)
   }
 
+  // So each group's replacement has all of its numbers, and no edit leans on another for them.
   prove every owner, group in groups { routing.loses_no_number(group, replacements[owner]) }
 
   var proposals = List<Edit>()
@@ -124,16 +124,7 @@ fn Draft.add_street(
   ranges = routes.on_street(street)
   wanted = points.of(positions.map(at => addresses[at]))
   proposals = street_edits(street, ranges, wanted)
-  for done, at in positions {
-    invariant are_justified(@remedies, routes.ranges, addresses, verdicts)
-    invariant every other: Int {
-      if (old @remedies).has(other) { @remedies.has(other) }
-    }
-
-    invariant every other in positions[..done] {
-      verdicts[other] == :agreeing or @remedies.has(other)
-    }
-
+  for at in positions {
     if verdicts[at] == :agreeing { continue }
     address = addresses[at]
     @remedies[at] = if ranges.is_empty() {

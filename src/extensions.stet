@@ -44,8 +44,6 @@ pub fn cover(edit ranges: List<Range>, wanted: [Point]) {
   claim have_only_grown(old ranges, ranges)
 
   for point in wanted {
-    invariant have_only_grown(old ranges, ranges)
-
     if point.center is some(center) and not ranges.any(range => range.has(point.number)) {
       cover_number(edit ranges, point.number, center, wanted)
     }

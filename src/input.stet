@@ -83,11 +83,6 @@ pub fn read_ranges(text: Str, edit directory: Directory) -> (List<Range>, Layout
 
   var ranges = List<Range>()
   layout = sheet.each_row(text, ["street", "low", "high", "side", "center"], row => {
-    invariant keeps_ids(old directory, directory)
-    invariant every range in ranges {
-      directory.gave(range.origin.town, range.origin.street, range.street)
-    }
-
     ranges.push(read_range(row, edit directory))
   })
 
@@ -99,8 +94,6 @@ pub fn read_addresses(text: Str, edit directory: Directory) -> (List<Address>, L
 
   var addresses = List<Address>()
   layout = sheet.each_row(text, ["number", "street", "center"], row => {
-    invariant keeps_ids(old directory, directory)
-
     addresses.push(read_address(row, edit directory))
   })
 

@@ -51,7 +51,6 @@ pub proof fn a_right_address_stays_right(found: Comparison, outcome: Outcome, ad
   }
 
   claims_add_up(found, outcome, address)
-  prove every proposal in outcome.accepted { found.draft.edits.has(proposal) }
   sparing_adds_up(outcome.accepted, address)
 }
 
@@ -64,7 +63,6 @@ pub proof fn no_number_loses_its_center(found: Comparison, outcome: Outcome, add
   }
 
   claims_add_up(found, outcome, address)
-  prove every proposal in outcome.accepted { found.draft.edits.has(proposal) }
   keeping_adds_up(outcome.accepted, address)
 }
 
@@ -119,10 +117,6 @@ proof fn agreeing_takes_one_right_claim(ranges: [Range], address: Address) {
   claim (deserved_verdict(ranges, address) == :agreeing)
     == (claim_count(ranges, address) == 1
       and any range in ranges { range.covers(address) and range.center == address.center })
-
-  prove claim_count(ranges, address)
-    == wrong_claim_count(ranges, address)
-      + ranges.count(range => range.covers(address) and range.center == address.center)
 }
 
 proof fn an_added_row_is_there(found: Comparison, outcome: Outcome, proposal: Edit, range: Range) {
@@ -131,13 +125,6 @@ proof fn an_added_row_is_there(found: Comparison, outcome: Outcome, proposal: Ed
   claim outcome.ranges.has(range)
 
   any_choice_fits(found, outcome.accepted, outcome.rejected)
-  prove added_by(outcome.accepted).has(range)
-  permutation_count_of(
-    outcome.ranges + removed_by(outcome.accepted),
-    found.routes.ranges + added_by(outcome.accepted),
-    range,
-  )
-  prove outcome.ranges.count_of(range) > 0
 }
 
 proof fn claims_by_edit(proposals: [Edit], address: Address) {
@@ -191,12 +178,6 @@ pub proof fn any_choice_fits(found: Comparison, accepted: [Edit], rejected: [Edi
     removed_by(accepted).count_of(range) <= removed_by(found.draft.edits).count_of(range)
   } by {
     removals_add_up(accepted, range)
-    removals_add_up(found.draft.edits, range)
-    permutation_sum(
-      found.draft.edits,
-      accepted + rejected,
-      proposal => proposal.removed.count_of(range),
-    )
   }
 }
 
@@ -212,7 +193,6 @@ proof fn fewer_rows_claim_less(part: [Range], whole: [Range], address: Address) 
   claim claim_count(part, address) <= claim_count(whole, address)
 
   if part.last() is some(last) {
-    prove whole.count_of(last) > 0
     if whole.find(last) is some(at) {
       fewer_rows_claim_less(part[..part.size - 1], whole.without(at), address)
     }
@@ -227,8 +207,5 @@ proof fn striking_out_subtracts(ranges: [Range], removed: [Range]) {
     struck_out(ranges, removed).count_of(range) + removed.count_of(range) == ranges.count_of(range)
   }
 
-  if removed.last() is some(last) {
-    striking_out_subtracts(ranges, removed[..removed.size - 1])
-    prove struck_out(ranges, removed[..removed.size - 1]).count_of(last) > 0
-  }
+  if removed.last() is some(last) { striking_out_subtracts(ranges, removed[..removed.size - 1]) }
 }

@@ -114,8 +114,6 @@ fn cut(range: Range, moves: [Stretch]) -> List<Range> {
       if range.has(number) and number < next { has_number(pieces, number) }
     }
 
-    invariant every piece in pieces { piece.side == range.side }
-
     inside = range.part(stretch.low, stretch.high, :both) else continue
     if range.part(next, stretch.low - 1, :both) is some(before) { pieces.push(before) }
     pieces.push(Range { ..inside, center: stretch.center })
