@@ -105,6 +105,23 @@ test "a bad row of ranges or aliases means no report either" with scenarios {
   })
 }
 
+test "ditto marks in a column that isn't used can't hide an address" with scenarios {
+  addresses = """
+    number,street,center,source
+    101,Mill Rd,North,survey
+    103,Mill Rd,North,"
+    105,Mill Rd,South,"
+    """
+
+  with_files(mill_ranges, addresses, () => {
+    expect run_command("r a")
+      == refusal("a, line 3: source runs over several lines, so a quote may be out of place")
+    write_file("a", "number,street,center,\"pipe\n105,Mill Rd,South,6\"\n101,Mill Rd,North,\n")
+    expect run_command("r a")
+      == refusal("a, line 1: a heading runs over several lines, so a quote may be out of place")
+  })
+}
+
 test "a row that isn't UTF-8 is named" with scenarios {
   with_files(mill_ranges, "", () => {
     write_file("a", concat(["number,street,center\n1,Cañon Rd,A\n3,Ca", [0xf1], "on Rd,A\n"]))
