@@ -1,0 +1,45 @@
+import random
+
+// Returns the `id` of each row that's read, or none if the file is refused.
+fn ids_in(text: Str) -> List<Text>? {
+  var ids = List<Text>()
+  _ = each_row(text, ["id"], row => ids.push(row.cell("id"))) catch _ { return none }
+  ids
+}
+
+fn file_of(rows: [List<Text>]) -> Text { rows.map(row => row.join(",") + "\n").join("") }
+
+test "wherever stray quotes fall, every line is read or the file is refused" (seed: u64) {
+  var rng = random.new(seed)
+  for _ in 0..200 {
+    width = 2 + rng.below(3)
+    id_at = rng.below(width)
+    var rows = List.filled_by(2 + rng.below(4), line => {
+      List.filled_by(width, at => if at != id_at {
+        "x{at}"
+      } else if line == 0 {
+        "id"
+      } else {
+        "{line}"
+      })
+    })
+
+    ids: List<Text> = rows[1..].map(row => row[id_at])
+    expect ids_in(file_of(rows)) == ids
+
+    for _ in 0..1 + rng.below(4) {
+      edit cell = rows[rng.below(rows.size)][rng.below(width)]
+      cell = match rng.below(3) {
+        0 => "\"{cell}"
+        1 => "{cell}\""
+        else => "\""
+      }
+    }
+
+    if ids_in(file_of(rows)) is some(read) { expect read.size == ids.size }
+  }
+}
+
+test "a note may have several lines, and commas too if they're too few for a row" {
+  expect ids_in("id,a,note\n1,,\"Gate code,\nside door\"\n2,,\"a, b, c\"\n") == ["1", "2"]
+}
