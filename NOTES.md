@@ -27,7 +27,8 @@
 ## Other rules
 - Each row of the county's list counts as an address, even if it repeats another. A row of blank
   cells isn't one.
-- A cell that's used can't have a line break, since a stray quote could hide whole rows in it.
+- A heading or a cell that's used can't have a line break, since a stray quote could hide whole rows
+  in it. Any other cell can, unless its row's cells hold enough commas to make up another row.
 - Every bad row of the first bad file is named, up to one that isn't valid CSV. If the file isn't
   UTF-8, only the first such line is.
 - A range includes both of its ends, which needn't be on its side. `side` may be just O, E or B.

@@ -19,20 +19,11 @@ pub type Row { reader: read csv.Reader }
 
 pub fn Row.line(self) -> Size { @reader.line }
 
-// A stray quote makes one cell of all the rows up to the next one, and they would go uncounted.
-fn one_line(column: Str, cell: Str) -> Str {
-  if cell.has('\n') {
-    fail BadRow { message: "{column} runs over several lines, so a quote may be out of place" }
-  }
-
-  unicode.trim(cell)
-}
-
-pub fn Row.town(self) -> Str { one_line("town", @reader.get("town") else "") }
+pub fn Row.town(self) -> Str { unicode.trim(@reader.get("town") else "") }
 
 // Returns a cell that has to be filled in, from one of the columns that `each_row` was given.
 pub fn Row.cell(self, column: Str) -> Str {
-  text = one_line(column, @reader.get(column) else panic("the headings were checked"))
+  text = unicode.trim(@reader.get(column) else panic("the headings were checked"))
   if text.is_empty() { fail BadRow { message: "{column} is blank" } }
   text
 }
@@ -52,9 +43,18 @@ fn syntax_mistake(error: csv.ParseError) -> Mistake {
   Mistake { line: error.line, message: "{error.kind.message()}" }
 }
 
+fn stray_quote(reader: csv.Reader, place: Str) -> Mistake {
+  message = "{place} runs over several lines, so a quote may be out of place"
+  Mistake { line: reader.line, message }
+}
+
 fn open(text: Str, columns: [Str]) -> csv.Reader {
   var reader = csv.named_reader(text, ',') catch e {
     fail Unreadable { mistakes: [syntax_mistake(e)] }
+  }
+
+  if reader.names.any(name => name.has('\n')) {
+    fail Unreadable { mistakes: [stray_quote(reader, "a heading")] }
   }
 
   reader.rename_columns(name => unicode.name_key(name)) catch e {
@@ -70,6 +70,26 @@ fn open(text: Str, columns: [Str]) -> csv.Reader {
 
 fn is_used(heading: Str, columns: [Str]) -> Bool { heading == "town" or columns.has(heading) }
 
+fn column_name(reader: csv.Reader, at: Int) -> Text {
+  if reader.names[at].is_empty() { "column {at + 1}" } else { reader.names[at] }
+}
+
+// A stray quote makes one cell of all the rows up to the next one, and they would go uncounted. If
+// there's still a cell for each column, the cells have taken in a whole row's commas. With fewer
+// than that, a line break in an unused cell is just part of a note.
+fn find_stray_quote(reader: csv.Reader, columns: [Str]) -> Mistake? {
+  if not reader.row.any(cell => cell.has('\n')) { return none }
+
+  may_hide_row = reader.row.sum(cell => cell.count(",")) >= reader.row.size - 1
+  for at, cell in reader.row {
+    if cell.has('\n') and (may_hide_row or is_used(reader.names[at], columns)) {
+      return stray_quote(reader, column_name(reader, at))
+    }
+  }
+
+  none
+}
+
 // Apartment E and the state NE say nothing about the street. Counties have so many headings for a
 // street's direction that any other column might be one.
 fn may_hold_street_direction(heading: Str) -> Bool {
@@ -77,7 +97,7 @@ fn may_hold_street_direction(heading: Str) -> Bool {
 }
 
 fn stray_direction(reader: csv.Reader, at: Int) -> Mistake {
-  column = if reader.names[at].is_empty() { "column {at + 1}" } else { reader.names[at] }
+  column = column_name(reader, at)
   message = "{column} is \"{reader.row[at]}\", which may be the street's direction. "
     + "Move the directions into the streets' names, or remove the column"
   Mistake { line: reader.line, message }
@@ -102,6 +122,11 @@ pub fn each_row(text: Str, columns: [Str], handle: fn(Row) fails BadRow) -> Layo
 
     // Spreadsheets often end a file with rows of bare commas.
     if reader.row.all(cell => cell.is_blank()) { continue }
+
+    if find_stray_quote(reader, columns) is some(mistake) {
+      mistakes.push(mistake)
+      continue
+    }
 
     // The whole column has to be mended, so it's only named once.
     while watched.find_where(at => street_names.is_direction(reader.row[at])) is some(found) {

@@ -36,10 +36,16 @@ test "wherever stray quotes fall, every line is read or the file is refused" (se
       }
     }
 
-    if ids_in(file_of(rows)) is some(read) { expect read.size == ids.size }
+    // Quotes may have blanked a whole row, which then doesn't count.
+    filled_count = rows[1..].count(row => row.any(cell => cell != `""`))
+    if ids_in(file_of(rows)) is some(read) { expect read.size == filled_count }
   }
 }
 
 test "a note may have several lines, and commas too if they're too few for a row" {
   expect ids_in("id,a,note\n1,,\"Gate code,\nside door\"\n2,,\"a, b, c\"\n") == ["1", "2"]
+}
+
+test "a hidden row's commas may be shared between cells" {
+  expect ids_in("a,b,c,id\nx,x,\"x,1\nx,\",\",2\"\n") is none
 }
