@@ -86,6 +86,24 @@ test "a direction in a column of its own is refused, in any of the files" with s
   })
 }
 
+test "11 S on Main St isn't passed as 11 Main St" with scenarios {
+  ranges = "street,low,high,side,center\nMAIN ST,1,99,both,A\nS MAIN ST,1,99,both,B\n"
+  with_files(ranges, "number,street,center\n11 S,Main St,A\n", () => {
+    expect run_command("r a") == refusal(
+      "a, line 2: number is \"11 S\", which may end in the street's direction. "
+        + "Move that into the street's name, or write a unit without the space"
+    )
+  })
+}
+
+test "a highway's northbound side isn't paired with its southbound one" with scenarios {
+  ranges = "street,travel,low,high,side,center\nRoute 9,NB,1,99,both,A\n"
+  with_files(ranges, "number,street,travel,center\n11,Route 9,SB,A\n", () => {
+    outcome = run_command("r a")
+    expect outcome.exit_code == 2 and outcome.stderr.contains("r, line 2: travel is \"NB\"")
+  })
+}
+
 test "a bad row or a missing file means no report" with scenarios {
   with_files(mill_ranges, "number,street,center\n1,Mill Rd,\n3,Mill Rd,North\n5,,North", () => {
     expect run_command("r a")
