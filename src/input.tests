@@ -95,6 +95,33 @@ test "a direction in an unused column is refused once, whatever its heading" {
   expect mistakes.size == 1 and mistakes[0].starts_with("4: {column} is \"S.W.\", which may be")
 }
 
+const directions: List<Text> = [
+  "N", "S", "E", "W", "NE", "NW", "SE", "SW", "North", "South", "East", "West", "Northeast",
+  "Northwest", "Southeast", "Southwest", "NB", "SB", "EB", "WB", "Northbound", "Southbound",
+  "Eastbound", "Westbound",
+]
+
+test "a direction that's a word of its own is refused, or makes another street" {
+  direction = each(directions)
+  word = each(direction, direction.lower_ascii(), "{direction}.")
+  row = each(
+    "11 {word},Main St,,A",
+    "{word} 11,Main St,,A",
+    "11,{word} Main St,,A",
+    "11,Main St {word},,A",
+    "11,Main St,{word},A",
+  )
+
+  var names = Directory()
+  text = "number,street,other,center\n11,Main St,,A\n{row}"
+  (addresses, _) = read_addresses(text, edit names) catch e {
+    expect e.mistakes.map(mistake => mistake.line) == [3]
+    return
+  }
+
+  expect addresses[0].street != addresses[1].street
+}
+
 test "each column with a direction is named" {
   expect range_mistakes("pre,street,post,low,high,side,center\nN,Main St,W,1,9,odd,A").size == 2
 }
