@@ -12,7 +12,7 @@
   on a street that the table already has. An unknown street may only lack an alias.
 - **What if a street's direction has a column of its own,** such as `predir`? The file is refused,
   rather than read without it. Headings vary too much to go by, so a Y/N column is refused too, and has
-  to be removed. A letter after a house number, as in 11 S, is still taken as a unit.
+  to be removed. So is a house number such as 11 S, while 11S and 11-S are taken as units.
 
 ## Rules that must always hold
 1. Every county address is counted once: as agreeing, uncovered, claimed twice or misrouted.

@@ -2,6 +2,7 @@
 import ./directory { Directory, keeps_ids }
 import ./routing { Address, HouseNumber, Origin, Range, Side, StreetId }
 import ./sheet { BadRow, Layout, Row }
+import ./street_names
 
 table side_of(word: Str) -> Side? {
   "odd" or "o"  => :odd
@@ -25,6 +26,19 @@ fn house_number(text: Str) -> HouseNumber? {
   } else {
     none
   }
+}
+
+// The S of "11 S" may be a unit, or the start of S Main St.
+fn read_number(row: Row) -> HouseNumber {
+  text = row.cell("number")
+  if text.cut(' ').1 is some(suffix) and street_names.is_direction(suffix) {
+    fail BadRow {
+      message: "number is \"{text}\", which may end in the street's direction. "
+        + "Move that into the street's name, or write a unit without the space",
+    }
+  }
+
+  house_number(text) else fail row.bad_cell("number", "a house number such as 12, 12A or 12 1/2")
 }
 
 fn read_street(row: Row, edit directory: Directory) -> StreetId {
@@ -64,8 +78,7 @@ fn read_address(row: Row, edit directory: Directory) -> Address {
     directory.gave(row.town(), row.cell("street"), result.street)
   }
 
-  number = house_number(row.cell("number"))
-    else fail row.bad_cell("number", "a house number such as 12, 12A or 12 1/2")
+  number = read_number(row)
   street = read_street(row, edit directory)
   center = directory.center(row.cell("center"))
   var label = "{row.cell("number")} {row.cell("street")}"

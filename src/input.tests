@@ -122,6 +122,12 @@ test "a direction that's a word of its own is refused, or makes another street" 
   expect addresses[0].street != addresses[1].street
 }
 
+test "a unit can be any letter, if no space comes before a direction's" {
+  var names = Directory()
+  number = each("11S", "11-S", "11 A", "11 1/2", "11 ½")
+  expect read_addresses("number,street,center\n{number},Main St,A", edit names).0[0].number == 11
+}
+
 test "each column with a direction is named" {
   expect range_mistakes("pre,street,post,low,high,side,center\nN,Main St,W,1,9,odd,A").size == 2
 }

@@ -15,7 +15,7 @@ pub table direction_of(word: Str) -> Direction? {
   else                => none
 }
 
-// Returns true if the whole text is one direction, as "S", "n.e." and "North West" are.
+// Returns true if the whole text is one direction, as "S", "n.e.", "North West" and "NB" are.
 pub fn is_direction(text: Str) -> Bool {
   var word = ""
   for c in text.chars {
@@ -27,6 +27,7 @@ pub fn is_direction(text: Str) -> Bool {
   }
 
   direction_of(word) is not none
+    or word is "nb" | "sb" | "eb" | "wb" | "northbound" | "southbound" | "eastbound" | "westbound"
 }
 
 // In these lists, the first word of an entry stands for the rest. It's the short form, so that
