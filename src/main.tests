@@ -73,6 +73,14 @@ test "when all agree the exit code is 0, and unused columns are named" with scen
   })
 }
 
+test "a column with no heading is named too, if it holds anything" with scenarios {
+  ranges = "street,,low,high,side,center\nMAIN,ST,1,99,both,North\n"
+  with_files(ranges, "number,street,center,,\n11,Main,North,,Ave\n", () => {
+    expect run_command("r a").stderr
+      == "rangecheck: r: columns not used: column 2\nrangecheck: a: columns not used: column 5\n"
+  })
+}
+
 test "a direction in a column of its own is refused, in any of the files" with scenarios {
   advice = "which may be the street's direction. "
     + "Move the directions into the streets' names, or remove the column"
