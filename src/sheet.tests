@@ -49,3 +49,23 @@ test "a note may have several lines, and commas too if they're too few for a row
 test "a hidden row's commas may be shared between cells" {
   expect ids_in("a,b,c,id\nx,x,\"x,1\nx,\",\",2\"\n") is none
 }
+
+data Column { is_headed: Bool, cells: [Bool; 3] }
+
+test "every column is used, named as unused, or has nothing in it" (others: List<Column>) {
+  var rows: List<List<Text>> = [["id"], ["1"], ["2"], ["3"]], expected = List<Text>()
+  for at, column in others {
+    rows[0].push(if column.is_headed { "x{at}" } else { "" })
+    for line, is_filled in column.cells {
+      rows[line + 1].push(if is_filled { "Ave" } else { " " })
+    }
+
+    if column.is_headed {
+      expected.push("x{at}")
+    } else if column.cells.has(true) {
+      expected.push("column {at + 2}")
+    }
+  }
+
+  expect each_row(file_of(rows), ["id"], _ => {}).unused_columns == expected
+}
