@@ -29,6 +29,7 @@
   cells isn't one.
 - A heading or a cell that's used can't have a line break, since a stray quote could hide whole rows
   in it. Any other cell can, unless its row's cells hold enough commas to make up another row.
+- A column with no heading is named by its position, unless it has nothing in it.
 - Every bad row of the first bad file is named, up to one that isn't valid CSV. If the file isn't
   UTF-8, only the first such line is.
 - A range includes both of its ends, which needn't be on its side. `side` may be just O, E or B.

@@ -107,10 +107,12 @@ fn stray_direction(reader: csv.Reader, at: Int) -> Mistake {
 // it would join N Main St to S Main St.
 pub fn each_row(text: Str, columns: [Str], handle: fn(Row) fails BadRow) -> Layout {
   var reader = open(text, columns), mistakes = List<Mistake>()
-  var watched = List<Int>()
-  for at, heading in reader.names {
-    if not is_used(heading, columns) and may_hold_street_direction(heading) { watched.push(at) }
-  }
+  unused =
+    List.filled_by(reader.names.size, at => at).filter(at => not is_used(reader.names[at], columns))
+  var watched = unused.filter(at => may_hold_street_direction(reader.names[at]))
+
+  // Spreadsheets often end each line with bare commas, which aren't worth naming as columns.
+  var empty = unused.filter(at => reader.names[at].is_empty())
 
   loop {
     has_row = reader.next() catch e {
@@ -128,6 +130,8 @@ pub fn each_row(text: Str, columns: [Str], handle: fn(Row) fails BadRow) -> Layo
       continue
     }
 
+    empty.retain(at => reader.row[at].is_blank())
+
     // The whole column has to be mended, so it's only named once.
     while watched.find_where(at => street_names.is_direction(reader.row[at])) is some(found) {
       mistakes.push(stray_direction(reader, watched.remove(found)))
@@ -142,6 +146,6 @@ pub fn each_row(text: Str, columns: [Str], handle: fn(Row) fails BadRow) -> Layo
 
   Layout {
     has_towns: reader.names.has("town"),
-    unused_columns: reader.names.filter(name => name != "" and not is_used(name, columns)),
+    unused_columns: unused.filter(at => not empty.has(at)).map(at => column_name(reader, at)),
   }
 }
