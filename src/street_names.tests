@@ -12,6 +12,16 @@ test "abbreviations, case and punctuation don't matter" {
   expect is_same("CAÑON RD", "Can\u{303}on Road")
 }
 
+test "nor do a word processor's dashes and quotes, brackets, or initials that run on" {
+  expect is_same("Wilkes-Barre Tpke", "Wilkes–Barre Tpke")
+  expect is_same("O'Brien Rd", each("O‘Brien Rd", "O`Brien Rd", "O´Brien Rd", "OʼBrien Rd"))
+  expect is_same("Kaʻahumanu Ave", "Kaahumanu Ave")
+  expect is_same("Hwy 5", "Hwy #5")
+  expect is_same("Main St N", "Main St (N)")
+  expect is_same("NE Main St", "N.E.Main St")
+  expect is_same("US 1", "U.S.1")
+}
+
 test "other differences do" {
   expect not is_same("Mill Road", each("Mill Lane", "Mill", "Old Mill Road", "Mills Road"))
   expect not is_same("Route 15", each("Route 1.5", "Route 1-5"))
