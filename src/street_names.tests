@@ -22,6 +22,26 @@ test "nor do a word processor's dashes and quotes, brackets, or initials that ru
   expect is_same("US 1", "U.S.1")
 }
 
+test "every punctuation mark is a space or nothing, and never hides or changes a direction" {
+  for code in 0..0x20000 {
+    mark = Char.of(u32(code)) else continue
+    if not unicode.category(mark).label.starts_with("P") { continue }
+    expect is_same("Mill{mark}Pond Rd", "Mill Pond Rd")
+      or is_same("Mill{mark}Pond Rd", "Millpond Rd")
+    expect is_same("{mark}N{mark} Main St{mark}", "North Main Street")
+    expect not is_same("N{mark}Main St", "Main St")
+      and not is_same("N{mark}Main St", "S{mark}Main St")
+    expect StreetName.read("{mark}") is none
+  }
+}
+
+test "the space after initials can be left out" {
+  before = each("", "Old ", "St. ")
+  initials = each("N.E.", "M.L.K.", "U.S.", "N.")
+  after = each("Main St", "Blvd", "1")
+  expect is_same("{before.replace(". ", ".")}{initials}{after}", "{before}{initials} {after}")
+}
+
 test "other differences do" {
   expect not is_same("Mill Road", each("Mill Lane", "Mill", "Old Mill Road", "Mills Road"))
   expect not is_same("Route 15", each("Route 1.5", "Route 1-5"))
