@@ -36,6 +36,8 @@
 - A house number has at most 18 digits. One like 12-14 is refused, since it could mean several things.
 - Centers' names match regardless of case and spacing, and are shown as they were first written.
   Towns match regardless of case. Neither is abbreviated, and a blank town is a town of its own.
+- In a street's name, punctuation counts as a space, except for an apostrophe or the dot between two
+  initials. So N.E. Main St is NE Main St, but N. E. Main St isn't. Accents count.
 - Where a name has only directions and a street type, a single letter is taken as the street's own
   name. So E St isn't East St, and Avenue N isn't Avenue North.
 - An alias renames one whole name, in both files: one for Mill Rd says nothing about N Mill Rd.

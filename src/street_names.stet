@@ -89,16 +89,25 @@ pub fn StreetName.read(text: Str) -> StreetName? {
   if words.is_empty() { none } else { name_of(words) }
 }
 
+fn is_apostrophe(c: Char) -> Bool { c is '\'' | '’' | '‘' | '`' | '´' | 'ʼ' | 'ʻ' }
+
+fn is_punctuation(c: Char) -> Bool { unicode.category(c).label.starts_with("P") }
+
+fn is_initial(part: Str) -> Bool { part.size == 1 and part[0].is_letter() }
+
 // Drops case and punctuation. Initials stay together, so that "N.E." is "ne".
 pub fn split_words(text: Str) -> List<Text> {
-  plain = unicode.name_key(text).replace("'", "").replace("’", "")
+  key = unicode.name_key(text)
+  plain = unicode.split_where(key, is_apostrophe).join("")
   var words = List<Text>()
-  for chunk in unicode.split_where(plain, c => c.is_space() or c is ',' | '-') {
+  for chunk in unicode.split_where(plain, c => c.is_space() or (is_punctuation(c) and c != '.')) {
     parts = chunk.split('.').filter(part => not part.is_empty())
-    if parts.size > 1 and parts.all(part => part.size == 1 and part[0].is_letter()) {
-      words.push(parts.join(""))
-    } else {
-      for part in parts { words.push(part) }
+    for run in parts.chunks_by(part => is_initial(part)) {
+      if is_initial(run[0]) {
+        words.push(run.join(""))
+      } else {
+        for part in run { words.push(part) }
+      }
     }
   }
 
