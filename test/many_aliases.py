@@ -23,3 +23,15 @@ with open("addresses.csv", "w") as file:
 
 # Each pair of names is listed both ways round.
 expect_answer([(at, at ^ 1, "") for at in range(ROW_COUNT)], ROW_COUNT)
+
+# A street is only renamed a few times. Whatever its last renaming leads to, and in whichever towns,
+# the time that it takes mustn't depend on the rest of the list.
+for length in (3, 10):
+    for towns in ([""], ["Ash"], ["Ash", "Elm", "Fir"]):
+        for ending in ("current", "first", "second"):
+            rows = []
+            for street in range(ROW_COUNT // length):
+                names = [f"{street}x{step}" for step in range(length)]
+                names.append({"current": f"{street}", "first": names[0], "second": names[1]}[ending])
+                rows += [(a, b, towns[street % len(towns)]) for a, b in zip(names, names[1:])]
+            expect_answer(rows, 0 if ending == "current" else ROW_COUNT)
