@@ -37,13 +37,13 @@ fn Aliases.follow(self, town: Str, name: StreetName) -> StreetName? {
   claim if not @renames(town, name) { result == name }
   claim if result is some(latest) { not @renames(town, latest) }
 
-  var current = copy name
-  for _ in 0..=@renamings.size {
-    renaming = @renaming(town, current) else return current
+  var current = copy name, passed = Set<StreetName>()
+  while @renaming(town, current) is some(renaming) {
+    if not passed.add(current) { return none }
     current = renaming.current
   }
 
-  none
+  current
 }
 
 pub fn Aliases.current_name(self, town: Str, name: StreetName) -> StreetName {
