@@ -13,6 +13,19 @@
 - **What if a street's direction has a column of its own,** such as `predir`? The file is refused,
   rather than read without it. Headings vary too much to go by, so a Y/N column is refused too, and has
   to be removed. So is a house number such as 11 S, while 11S and 11-S are taken as units.
+- **Should a file be refused for any column that isn't used?** Today it's only a warning. So with towns
+  under `city`, or St and Ave under `type`, two streets are taken as one, and a misrouted address can
+  pass as agreeing. So can one whose direction is there as `So` or `No`, which may just as well mean
+  the sheriff's office or a plain no. Refusing would be safe, but every export would need trimming.
+- **Can one town be exempt from a renaming for every town?** Not today: an alias from Main St to Main
+  St in Ash is ignored, so Main St to N Main St still applies there. List the other towns instead.
+- **What if a former name was given to another street?** With Main St to Old Main St, and Bypass Rd to
+  Main St, all three are taken as one street, with no warning. The files don't say which Main St a row
+  means. The alternative is to refuse every chain of renamings.
+- **Is N West St the same as North West St?** Taken as no, as E St isn't East St, so it takes an alias.
+  Without one, its addresses are reported as on an unknown street.
+- **Is a county list with no addresses a pass?** Today it is, with a total of 0 and exit code 0. A
+  scheduled run that only reads the exit code wouldn't notice an export that came out empty.
 
 ## Rules that must always hold
 1. Every county address is counted once: as agreeing, uncovered, claimed twice or misrouted.
@@ -43,7 +56,7 @@
 - An alias renames one whole name, in both files: one for Mill Rd says nothing about N Mill Rd.
   Renamings are followed to the latest, and a town's own comes before one for every town. A name with
   two current names is refused, and so is a circle. An alias between two spellings of one name is
-  ignored, so it doesn't exempt a town from a renaming.
+  ignored.
 - An extension takes only numbers that no range has, and never passes over another center's address.
   The closer of the center's ranges is extended, however far away it is.
 - Ranges that claim the same address are redrawn in one edit. Overlaps are only reported where the
