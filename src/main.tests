@@ -12,6 +12,11 @@ fn refusal(message: Str) -> CommandResult {
   CommandResult { exit_code: 2, stderr: "rangecheck: {message}\n" }
 }
 
+fn all_agreeing(count: Int) -> Text {
+  "County addresses\nagreeing       {count}\nuncovered      0\nclaimed twice  0\n"
+    + "misrouted      0\ntotal          {count}\n"
+}
+
 const mill_ranges = """
   street,low,high,side,center
   MILL RD,101,399,odd,North
@@ -334,5 +339,24 @@ test "the printed edits mend counties that have towns, aliases and several spell
   with_files("", "", () => {
     var rng = random.new(seed)
     for _ in 0..3 { expect_sound_output(County.draw(edit rng), edit rng) }
+  })
+}
+
+test "a home isn't passed against another town's range, or another type of street" with scenarios {
+  (heading, listed, actual) = each(("city", "Ash", "Birch"), ("type", "St", "Ave"))
+  ranges = "street,low,high,side,center,{heading}\nMAIN,1,99,both,North,{listed}\n"
+  with_files(ranges, "number,street,center,{heading}\n5,Main,North,{actual}\n", () => {
+    outcome = run_command("r a")
+    expect outcome.exit_code == 2 and outcome.stdout == ""
+    expect outcome.stderr.contains(heading) and outcome.stderr.contains("--ignore")
+  })
+}
+
+test "columns that are listed or empty pass without a warning" with scenarios {
+  ranges = "street,low,high,side,center,ESN\nMAIN ST,1,99,both,North,041\n"
+  addresses = "number,street,center,occupied,notes,\n5,Main St,North,N,,x\n7,Main St,North,Y,,\n"
+  with_files(ranges, addresses, () => {
+    expect run_command("r a --ignore 'Occupied, esn,column 6,parcel'")
+      == CommandResult { stdout: all_agreeing(2) }
   })
 }
