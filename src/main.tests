@@ -3,6 +3,7 @@ import csv
 import random
 import server/scenarios { CommandResult, run_command, write_file }
 import ./counties { County, center_of, number_in }
+import ./extra_columns { Sheet }
 
 fn with_files(ranges: Str, addresses: Str, scene: fn()) {
   scenarios.run(main, autostart: false, files: [("r", ranges), ("a", addresses)], scene)
@@ -358,5 +359,51 @@ test "columns that are listed or empty pass without a warning" with scenarios {
   with_files(ranges, addresses, () => {
     expect run_command("r a --ignore 'Occupied, esn,column 6,parcel'")
       == CommandResult { stdout: all_agreeing(2) }
+  })
+}
+
+fn expect_columns_accounted_for(edit rng: random.Rng, has_list: Bool) {
+  // These are in the order that they're read.
+  paths = ["n", "r", "a"]
+  sheets: List<Sheet> = [
+    Sheet.draw(edit rng, [["former", "Elm Ln", "Fir Ln"], ["current", "Oak St", "Oak St"]]),
+    Sheet.draw(edit rng, [
+      ["street", "Oak St", "Oak St"],
+      ["low", "1", "2"],
+      ["high", "9", "8"],
+      ["side", "O", "E"],
+      ["center", "North", "North"],
+    ]),
+    Sheet.draw(edit rng, [
+      ["number", "1", "2", "3"],
+      ["street", "Oak St", "Elm Ln", "Fir Ln"],
+      ["center", "North", "North", "North"],
+    ]),
+  ]
+
+  for at, drawn in sheets { write_file(paths[at], drawn.text) }
+  listed = if has_list { extra_columns.draw_list(edit rng, sheets) } else { [] }
+  list = listed.map(name => extra_columns.respell(edit rng, name)).join(",")
+  outcome = run_command("r a --aliases n" + if has_list { " --ignore '{list}'" } else { "" })
+
+  at = sheets.find_where(it => it.extras.any(column => column.stops_a_run(listed))) else {
+    expect outcome == CommandResult { stdout: all_agreeing(3) }
+    return
+  }
+
+  expect outcome.exit_code == 2 and outcome.stdout == ""
+  expect outcome.stderr.lines().all(line => line.starts_with("rangecheck: {paths[at]}, line "))
+  for column in sheets[at].extras {
+    is_named = [",", " ", "."].any(after => outcome.stderr.contains(" {column.name}{after}"))
+    expect is_named == column.stops_a_run(listed)
+  }
+}
+
+test "there's a report just when each column of each file is used, empty or rightly listed" (
+  seed: u64,
+) with scenarios {
+  with_files("", "", () => {
+    var rng = random.new(seed)
+    for round in 0..10 { expect_columns_accounted_for(edit rng, has_list: round >= 2) }
   })
 }
