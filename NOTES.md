@@ -10,13 +10,9 @@
   both, so edits leave that number's centers alone, and the report leaves it for a person.
 - **What if no split or extension can reach an uncovered address?** A new range is drafted, but only
   on a street that the table already has. An unknown street may only lack an alias.
-- **What if a street's direction has a column of its own,** such as `predir`? The file is refused,
-  rather than read without it. Headings vary too much to go by, so a Y/N column is refused too, and has
-  to be removed. So is a house number such as 11 S, while 11S and 11-S are taken as units.
-- **Should a file be refused for any column that isn't used?** Today it's only a warning. So with towns
-  under `city`, or St and Ave under `type`, two streets are taken as one, and a misrouted address can
-  pass as agreeing. So can one whose direction is there as `So` or `No`, which may just as well mean
-  the sheriff's office or a plain no. Refusing would be safe, but every export would need trimming.
+- **What if a file has something else under a heading that another file uses,** such as `side` or
+  `current` in the county's list? `--ignore` refuses all nine of the program's headings, whichever
+  files are given, so that heading has to be changed. Should it pass where the column isn't used?
 - **Can one town be exempt from a renaming for every town?** Not today: an alias from Main St to Main
   St in Ash is ignored, so Main St to N Main St still applies there. List the other towns instead.
 - **What if a former name was given to another street?** With Main St to Old Main St, and Bypass Rd to
@@ -36,13 +32,15 @@
    report leaves for a person.
 5. No edit leaves a house number without a center if it had one, listed by the county or not.
 6. A row that can't be read is never skipped or guessed at. I'm told where it is, and get no report.
+7. I get no report while a column with anything in it is neither used nor listed by me.
 
 ## Other rules
 - Each row of the county's list counts as an address, even if it repeats another. A row of blank
   cells isn't one.
 - A heading or a cell that's used can't have a line break, since a stray quote could hide whole rows
   in it. Any other cell can, unless its row's cells hold enough commas to make up another row.
-- A column with no heading is named by its position, unless it has nothing in it.
+- A cell that has only spaces is empty. `column 4` in `--ignore` doesn't cover a fourth column that can
+  be listed by its heading.
 - Every bad row of the first bad file is named, up to one that isn't valid CSV. If the file isn't
   UTF-8, only the first such line is.
 - A range includes both of its ends, which needn't be on its side. `side` may be just O, E or B.

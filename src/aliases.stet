@@ -6,6 +6,8 @@ import unicode
 import ./sheet { BadRow, Layout, Row }
 import ./street_names { StreetName }
 
+pub const columns: List<Text> = ["former", "current"]
+
 data Renaming { current: StreetName, line: Size }
 
 // The keys are towns and former names. A blank town stands for every town.
@@ -69,9 +71,9 @@ fn Aliases.add(edit self, row: Row) {
   }
 }
 
-pub fn read(text: Str) -> (Aliases, Layout) {
+pub fn read(text: Str, ignored: [Text] = []) -> (Aliases, Layout) {
   var aliases = Aliases()
-  layout = sheet.each_row(text, ["former", "current"], row => aliases.add(row))
+  layout = sheet.each_row(text, columns, ignored, row => aliases.add(row))
 
   var mistakes = List<sheet.Mistake>()
   for (town, former), renaming in aliases.renamings {

@@ -4,6 +4,9 @@ import ./routing { Address, HouseNumber, Origin, Range, Side, StreetId }
 import ./sheet { BadRow, Layout, Row }
 import ./street_names
 
+pub const range_columns: List<Text> = ["street", "low", "high", "side", "center"]
+pub const address_columns: List<Text> = ["number", "street", "center"]
+
 table side_of(word: Str) -> Side? {
   "odd" or "o"  => :odd
   "even" or "e" => :even
@@ -86,7 +89,11 @@ fn read_address(row: Row, edit directory: Directory) -> Address {
   Address { street, number, center, line: row.line(), label }
 }
 
-pub fn read_ranges(text: Str, edit directory: Directory) -> (List<Range>, Layout) {
+pub fn read_ranges(
+  text: Str,
+  edit directory: Directory,
+  ignored: [Text] = [],
+) -> (List<Range>, Layout) {
   claim keeps_ids(old directory, directory)
   claim if succeeds {
     every range in result.0 {
@@ -95,18 +102,22 @@ pub fn read_ranges(text: Str, edit directory: Directory) -> (List<Range>, Layout
   }
 
   var ranges = List<Range>()
-  layout = sheet.each_row(text, ["street", "low", "high", "side", "center"], row => {
+  layout = sheet.each_row(text, range_columns, ignored, row => {
     ranges.push(read_range(row, edit directory))
   })
 
   (ranges, layout)
 }
 
-pub fn read_addresses(text: Str, edit directory: Directory) -> (List<Address>, Layout) {
+pub fn read_addresses(
+  text: Str,
+  edit directory: Directory,
+  ignored: [Text] = [],
+) -> (List<Address>, Layout) {
   claim keeps_ids(old directory, directory)
 
   var addresses = List<Address>()
-  layout = sheet.each_row(text, ["number", "street", "center"], row => {
+  layout = sheet.each_row(text, address_columns, ignored, row => {
     addresses.push(read_address(row, edit directory))
   })
 

@@ -6,9 +6,9 @@ fn mistakes_in(read: fn() fails sheet.Unreadable) -> List<Text> {
   []
 }
 
-fn range_mistakes(text: Str) -> List<Text> {
+fn range_mistakes(text: Str, ignored: [Text] = []) -> List<Text> {
   var names = Directory()
-  mistakes_in(() => { _ = read_ranges(text, edit names) })
+  mistakes_in(() => { _ = read_ranges(text, edit names, ignored) })
 }
 
 test "house numbers" {
@@ -29,6 +29,7 @@ test "the two files share their streets and centers" {
   (addresses, layout) = read_addresses(
     "number,street,town,center,unit\n101A,Mill Road,ASH,north  fire,\n,,,,\n\n101,Mill Rd,Elm,B,2\n",
     edit names,
+    ["unit"],
   )
 
   origin = Origin { line: 2, street: "MILL RD", town: "Ash" }
@@ -39,7 +40,7 @@ test "the two files share their streets and centers" {
     Address { street: 1, number: 101, center: "B", line: 5, label: "101 Mill Rd, Elm" },
   ]
 
-  expect layout == Layout { has_towns: true, unused_columns: ["unit"] }
+  expect layout == Layout { has_towns: true }
 }
 
 test "every bad row is named" {
@@ -77,7 +78,7 @@ test "a stray quote can't swallow the rows after it" {
     == ["2: center {advice}"]
 
   // A note may have several lines, and the rows after it keep their numbers.
-  expect range_mistakes(header + "Mill Rd,,1,9,odd,A,\"long\nnote\"\nOak St,,1,9,odd,,")
+  expect range_mistakes(header + "Mill Rd,,1,9,odd,A,\"long\nnote\"\nOak St,,1,9,odd,,", ["note"])
     == ["4: center is blank"]
 }
 
@@ -86,13 +87,17 @@ test "a row with too few cells or too many is refused" {
     == ["2: a row has a different number of cells than the header"]
 }
 
-test "a direction in an unused column is refused once, whatever its heading" {
+test "a listed column of directions is refused once, whatever its heading" {
   heading = each("predir", "St_PosDir", "quadrant", "x", "")
   text = "street,low,high,side,center,{heading}\n"
-    + ["", "?", "S.W.", "North"].map(cell => "Main St,1,9,odd,A,{cell}\n").join("")
-  mistakes = range_mistakes(text)
+    + ["", " ", "S.W.", "North"].map(cell => "Main St,1,9,odd,A,{cell}\n").join("")
   column = if heading == "" { "column 6" } else { heading.lower_ascii() }
+  mistakes = range_mistakes(text, [column])
   expect mistakes.size == 1 and mistakes[0].starts_with("4: {column} is \"S.W.\", which may be")
+
+  // With anything else in it, the column is only refused if it isn't listed.
+  mixed = text + "Main St,1,9,odd,A,?\n"
+  expect range_mistakes(mixed, [column]).is_empty() and range_mistakes(mixed).size == 1
 }
 
 const directions: List<Text> = [
@@ -114,7 +119,7 @@ test "a direction that's a word of its own is refused, or makes another street" 
 
   var names = Directory()
   text = "number,street,other,center\n11,Main St,,A\n{row}"
-  (addresses, _) = read_addresses(text, edit names) catch e {
+  (addresses, _) = read_addresses(text, edit names, ["other"]) catch e {
     expect e.mistakes.map(mistake => mistake.line) == [3]
     return
   }
@@ -129,13 +134,14 @@ test "a unit can be any letter, if no space comes before a direction's" {
 }
 
 test "each column with a direction is named" {
-  expect range_mistakes("pre,street,post,low,high,side,center\nN,Main St,W,1,9,odd,A").size == 2
+  text = "pre,street,post,low,high,side,center\nN,Main St,W,1,9,odd,A"
+  expect range_mistakes(text, ["pre", "post"]).size == 2
 }
 
 test "a side, a center, a town, a unit or a state may look like a direction" {
   text = "street,low,high,side,center,town,Unit,apt,apartment,suite,state,zip\n"
     + "Broadway,2,8,E,North,West,E,N,S,W,NE,68102"
-  expect range_mistakes(text).is_empty()
+  expect range_mistakes(text, ["unit", "apt", "apartment", "suite", "state", "zip"]).is_empty()
 }
 
 test "missing and repeated headings are refused" {

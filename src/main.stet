@@ -2,6 +2,7 @@
 import cli
 import io
 import system
+import unicode
 import ./aliases { Aliases }
 import ./comparison { Comparison }
 import ./directory { Directory }
@@ -16,10 +17,13 @@ data Options {
   ranges: cli.File,      // CSV with the columns street, low, high, side, center and maybe town
   addresses: cli.File,   // CSV with the columns number, street, center and maybe town
   aliases: cli.File?,    // CSV of street names, with the columns former, current and maybe town
+  ignore: Text?,         // headings of unused columns to pass over, with commas between them
   csv: export.Listing?,  // print one of these lists as CSV, in place of the report
 }
 
-Options is cli.Cli { ranges as "RANGES", addresses as "ADDRESSES", csv as "--csv" }
+Options is cli.Cli {
+  ranges as "RANGES", addresses as "ADDRESSES", ignore as "--ignore LIST", csv as "--csv"
+}
 
 data Refusal { messages: List<Text> }
 
@@ -27,29 +31,36 @@ fn print_message(message: Str) { Log.line("rangecheck: {system.unquoted_line(mes
 
 fn load<T: Owned>(file: cli.File, parse: fn(Str) -> (T, Layout) fails Unreadable) -> (T, Layout) {
   bytes = io.read(file.path()) catch e { fail Refusal { messages: ["{e.unquoted()}"] } }
-  (contents, layout) = parse(sheet.text_of(bytes)) catch e {
+  parse(sheet.text_of(bytes)) catch e {
     fail Refusal { messages: e.mistakes.map(it => "{file.path()}, line {it.line}: {it.message}") }
   }
+}
 
-  // A town or a street type under a heading that we don't know would silently join two streets.
-  if not layout.unused_columns.is_empty() {
-    print_message("{file.path()}: columns not used: {layout.unused_columns.join(", ")}")
-  }
+fn ignored_columns(list: Str) -> List<Text> {
+  names = list.split(',').map(name => unicode.name_key(name))
+  used = input.range_columns + input.address_columns + aliases.columns
+  messages = names.filter(name => sheet.is_used(name, used)).map(name => {
+    "--ignore can't list {name}, which the program uses. "
+      + "If a file has something else under that heading, change the heading"
+  })
 
-  (contents, layout)
+  if not messages.is_empty() { fail Refusal { messages } }
+  names
 }
 
 fn compare(options: Options) -> Comparison {
+  ignored = ignored_columns(options.ignore else "")
   renamings = if options.aliases is some(file) {
-    load(file, text => aliases.read(text)).0
+    load(file, text => aliases.read(text, ignored)).0
   } else {
     Aliases()
   }
 
   var names = Directory(renamings)
-  (ranges, range_layout) = load(options.ranges, text => input.read_ranges(text, edit names))
+  (ranges, range_layout) =
+    load(options.ranges, text => input.read_ranges(text, edit names, ignored))
   (addresses, address_layout) =
-    load(options.addresses, text => input.read_addresses(text, edit names))
+    load(options.addresses, text => input.read_addresses(text, edit names, ignored))
   if range_layout.has_towns != address_layout.has_towns {
     fail Refusal { messages: ["the ranges and the addresses both need a town column, or neither"] }
   }

@@ -69,34 +69,60 @@ test "the report counts every address, lists those that don't agree, and drafts 
   })
 }
 
-test "when all agree the exit code is 0, and unused columns are named" with scenarios {
+fn unlisted(path: Str, names: Str) -> Text {
+  "{path}, line 1: these columns aren't used, and aren't empty: {names}. "
+    + "Head a column of towns \"town\", and move any part of a street's name into that name. "
+    + "List the rest in --ignore, with commas between them"
+}
+
+test "when all agree the exit code is 0, and an empty column gets no warning" with scenarios {
   with_files(mill_ranges, "number,predir,street,center\n101,,Mill Rd,north\n", () => {
-    expect run_command("r a") == CommandResult {
-      stdout: "County addresses\nagreeing       1\nuncovered      0\nclaimed twice  0\n"
-        + "misrouted      0\ntotal          1\n",
-      stderr: "rangecheck: a: columns not used: predir\n",
-    }
+    expect run_command("r a") == CommandResult { stdout: all_agreeing(1) }
   })
 }
 
-test "a column with no heading is named too, if it holds anything" with scenarios {
+test "a column whose heading is blank or has a comma goes by its position" with scenarios {
   ranges = "street,,low,high,side,center\nMAIN,ST,1,99,both,North\n"
-  with_files(ranges, "number,street,center,,\n11,Main,North,,Ave\n", () => {
-    expect run_command("r a").stderr
-      == "rangecheck: r: columns not used: column 2\nrangecheck: a: columns not used: column 5\n"
+  with_files(ranges, "number,city,street,center,,\"st, ave\"\n11,Ash,Main,North,,Ave\n", () => {
+    expect run_command("r a") == refusal(unlisted("r", "column 2"))
+    expect run_command("r a --ignore 'column 2,st, ave'")
+      == refusal(unlisted("a", "city, column 6"))
+    expect run_command("r a --ignore 'column 2,city,column 6'").exit_code == 0
+  })
+}
+
+test "every unused column is named, however many there are" with scenarios {
+  names = List.filled_by(300, at => "field {at}")
+  addresses = "number,street,center,{names.join(",")}\n101,Mill Rd,North{",x".repeat(300)}"
+  with_files(mill_ranges, addresses, () => {
+    expect run_command("r a") == refusal(unlisted("a", names.join(", ")))
+  })
+}
+
+test "a column that the program uses can't be listed" with scenarios {
+  name = each("street", "low", "high", "side", "center", "number", "former", "current", "town")
+  with_files(mill_ranges, mill_addresses, () => {
+    expect run_command("r a --ignore 'zip, {name.upper_ascii()}'") == refusal(
+      "--ignore can't list {name}, which the program uses. "
+        + "If a file has something else under that heading, change the heading"
+    )
   })
 }
 
 test "a direction in a column of its own is refused, in any of the files" with scenarios {
   advice = "which may be the street's direction. "
+    + "A column with nothing but directions can't be ignored. "
     + "Move the directions into the streets' names, or remove the column"
   ranges = "predir,street,low,high,side,center\nN,MAIN ST,1,99,both,North\n"
-  with_files(ranges, "number,predir,street,center\n11,S,Main St,Harbor\n", () => {
-    expect run_command("r a") == refusal("r, line 2: predir is \"N\", {advice}")
+  with_files(ranges, "number,predir,street,center\n11,S,Main St,Harbor\n7,,Main St,North\n", () => {
+    expect run_command("r a")
+      == refusal("{unlisted("r", "predir")}\nrangecheck: r, line 2: predir is \"N\", {advice}")
+    command = "r a --ignore predir"
+    expect run_command(command) == refusal("r, line 2: predir is \"N\", {advice}")
     write_file("r", "street,low,high,side,center\nMAIN ST,1,99,both,North\n")
-    expect run_command("r a") == refusal("a, line 2: predir is \"S\", {advice}")
+    expect run_command(command) == refusal("a, line 2: predir is \"S\", {advice}")
     write_file("n", "predir,former,current\nW,Mill Rd,Main St\n")
-    expect run_command("r a --aliases n") == refusal("n, line 2: predir is \"W\", {advice}")
+    expect run_command("{command} --aliases n") == refusal("n, line 2: predir is \"W\", {advice}")
   })
 }
 
@@ -113,7 +139,7 @@ test "11 S on Main St isn't passed as 11 Main St" with scenarios {
 test "a highway's northbound side isn't paired with its southbound one" with scenarios {
   ranges = "street,travel,low,high,side,center\nRoute 9,NB,1,99,both,A\n"
   with_files(ranges, "number,street,travel,center\n11,Route 9,SB,A\n", () => {
-    outcome = run_command("r a")
+    outcome = run_command("r a {each("", "--ignore travel")}")
     expect outcome.exit_code == 2 and outcome.stderr.contains("r, line 2: travel is \"NB\"")
   })
 }
@@ -146,7 +172,7 @@ test "ditto marks in a column that isn't used can't hide an address" with scenar
     """
 
   with_files(mill_ranges, addresses, () => {
-    expect run_command("r a")
+    expect run_command("r a --ignore source")
       == refusal("a, line 3: source runs over several lines, so a quote may be out of place")
     write_file("a", "number,street,center,\"pipe\n105,Mill Rd,South,6\"\n101,Mill Rd,North,\n")
     expect run_command("r a")
@@ -173,6 +199,9 @@ test "a name can't send codes to the terminal" with scenarios {
   with_files(ranges, "number,street,center,\u{1b}x\n1,Mill\u{1b}[2J Rd,\u{1b}[2J,\n", () => {
     outcome = run_command("r a")
     expect outcome.exit_code == 1 and not (outcome.stdout + outcome.stderr).contains("\u{1b}")
+    write_file("a", "number,street,center,\u{1b}x\n1,Mill Rd,A,x\n")
+    refused = run_command("r a")
+    expect refused.exit_code == 2 and not refused.stderr.contains("\u{1b}")
   })
 }
 

@@ -13,11 +13,29 @@ pub data Unreadable { mistakes: List<Mistake> }
 pub data BadRow { message: Text }
 
 // Any file may have a town column. Without one, every row's town is blank.
-pub data Layout { has_towns: Bool, unused_columns: List<Text> }
+pub data Layout { has_towns: Bool }
 
-pub type Row { reader: read csv.Reader }
+// Stands in for csv.named_reader, which takes two headings of just a space as a repeated name.
+type Reader { rows: csv.Reader, names: List<Text> }
 
-pub fn Row.line(self) -> Size { @reader.line }
+fn Reader.next(edit self) -> Bool {
+  has_row = @rows.next()
+  if has_row and @rows.row.size != @names.size {
+    fail csv.ParseError { line: @rows.line, kind: :wrong_cell_count }
+  }
+
+  has_row
+}
+
+fn Reader.line(self) -> Size { @rows.line }
+
+fn Reader.cells(self) -> [Text] { @rows.row }
+
+fn Reader.get(self, column: Str) -> Str? { @rows.row[try @names.find(column)] }
+
+pub type Row { reader: read Reader }
+
+pub fn Row.line(self) -> Size { @reader.line() }
 
 pub fn Row.town(self) -> Str { unicode.trim(@reader.get("town") else "") }
 
@@ -43,47 +61,51 @@ fn syntax_mistake(error: csv.ParseError) -> Mistake {
   Mistake { line: error.line, message: "{error.kind.message()}" }
 }
 
-fn stray_quote(reader: csv.Reader, place: Str) -> Mistake {
+fn stray_quote(line: Size, place: Str) -> Mistake {
   message = "{place} runs over several lines, so a quote may be out of place"
-  Mistake { line: reader.line, message }
+  Mistake { line, message }
 }
 
-fn open(text: Str, columns: [Str]) -> csv.Reader {
-  var reader = csv.named_reader(text, ',') catch e {
-    fail Unreadable { mistakes: [syntax_mistake(e)] }
+fn open(text: Str, columns: [Text]) -> Reader {
+  var rows = csv.reader(text, ',')
+  _ = rows.next() catch e { fail Unreadable { mistakes: [syntax_mistake(e)] } }
+  if rows.row.any(name => name.has('\n')) {
+    fail Unreadable { mistakes: [stray_quote(rows.line, "a heading")] }
   }
 
-  if reader.names.any(name => name.has('\n')) {
-    fail Unreadable { mistakes: [stray_quote(reader, "a heading")] }
-  }
-
-  reader.rename_columns(name => unicode.name_key(name)) catch e {
-    fail Unreadable { mistakes: [syntax_mistake(e)] }
+  names = rows.row.map(name => unicode.name_key(name))
+  headings = names.filter(name => not name.is_empty())
+  if Set.of(headings).size < headings.size {
+    fail Unreadable {
+      mistakes: [Mistake { line: rows.line, message: "two columns have the same name" }],
+    }
   }
 
   mistakes = columns
-    .filter(column => not reader.names.has(column))
-    .map(column => Mistake { line: reader.line, message: "no column is headed \"{column}\"" })
+    .filter(column => not names.has(column))
+    .map(column => Mistake { line: rows.line, message: "no column is headed \"{column}\"" })
   if not mistakes.is_empty() { fail Unreadable { mistakes } }
-  reader
+  Reader { rows, names }
 }
 
-fn is_used(heading: Str, columns: [Str]) -> Bool { heading == "town" or columns.has(heading) }
+pub fn is_used(heading: Str, columns: [Text]) -> Bool { heading == "town" or columns.has(heading) }
 
-fn column_name(reader: csv.Reader, at: Int) -> Text {
-  if reader.names[at].is_empty() { "column {at + 1}" } else { reader.names[at] }
+// Returns the name that `--ignore` knows a column by. That list can't hold a blank or a comma.
+fn column_name(reader: Reader, at: Int) -> Text {
+  heading = reader.names[at]
+  if heading.is_empty() or heading.has(',') { "column {at + 1}" } else { heading }
 }
 
 // A stray quote makes one cell of all the rows up to the next one, and they would go uncounted. If
 // there's still a cell for each column, the cells have taken in a whole row's commas. With fewer
 // than that, a line break in an unused cell is just part of a note.
-fn find_stray_quote(reader: csv.Reader, columns: [Str]) -> Mistake? {
-  if not reader.row.any(cell => cell.has('\n')) { return none }
+fn find_stray_quote(reader: Reader, columns: [Text]) -> Mistake? {
+  if not reader.cells().any(cell => cell.has('\n')) { return none }
 
-  may_hide_row = reader.row.sum(cell => cell.count(",")) >= reader.row.size - 1
-  for at, cell in reader.row {
+  may_hide_row = reader.cells().sum(cell => cell.count(",")) >= reader.cells().size - 1
+  for at, cell in reader.cells() {
     if cell.has('\n') and (may_hide_row or is_used(reader.names[at], columns)) {
-      return stray_quote(reader, column_name(reader, at))
+      return stray_quote(reader.line(), column_name(reader, at))
     }
   }
 
@@ -96,23 +118,58 @@ fn may_hold_street_direction(heading: Str) -> Bool {
   heading is not "unit" | "apt" | "apartment" | "suite" | "state"
 }
 
-fn stray_direction(reader: csv.Reader, at: Int) -> Mistake {
-  column = column_name(reader, at)
-  message = "{column} is \"{reader.row[at]}\", which may be the street's direction. "
-    + "Move the directions into the streets' names, or remove the column"
-  Mistake { line: reader.line, message }
+type Contents = nothing | only_directions(line: Size, first: Text) | anything_else
+
+data UnusedColumn { at: Int, name: Text, contents: Contents = :nothing }
+
+fn UnusedColumn.note_row(edit self, reader: Reader) {
+  cell = reader.cells()[@at]
+  if @contents is :anything_else or cell.is_blank() { return }
+
+  if not street_names.is_direction(cell) {
+    @contents = :anything_else
+  } else if @contents is :nothing {
+    @contents = :only_directions(reader.line(), cell)
+  }
 }
 
-// Refuses a file that has a direction in a column that isn't used, since reading the names without
-// it would join N Main St to S Main St.
-pub fn each_row(text: Str, columns: [Str], handle: fn(Row) fails BadRow) -> Layout {
-  var reader = open(text, columns), mistakes = List<Mistake>()
-  unused =
-    List.filled_by(reader.names.size, at => at).filter(at => not is_used(reader.names[at], columns))
-  var watched = unused.filter(at => may_hold_street_direction(reader.names[at]))
+fn UnusedColumn.stray_direction(self) -> Mistake? {
+  :only_directions(line, first) = @contents else return none
+  if not may_hold_street_direction(@name) { return none }
 
-  // Spreadsheets often end each line with bare commas, which aren't worth naming as columns.
-  var empty = unused.filter(at => reader.names[at].is_empty())
+  message = "{@name} is \"{first}\", which may be the street's direction. "
+    + "A column with nothing but directions can't be ignored. "
+    + "Move the directions into the streets' names, or remove the column"
+  Mistake { line, message }
+}
+
+fn find_unlisted(unused: [UnusedColumn], ignored: [Text], line: Size) -> Mistake? {
+  unlisted = unused.filter(column => column.contents != :nothing and not ignored.has(column.name))
+  if unlisted.is_empty() { return none }
+
+  message =
+    "these columns aren't used, and aren't empty: {unlisted.map(it => it.name).join(", ")}. "
+      + "Head a column of towns \"town\", and move any part of a street's name into that name. "
+      + "List the rest in --ignore, with commas between them"
+  Mistake { line, message }
+}
+
+// A column that isn't used may be all that tells two streets apart, as a town or a street type
+// does. So the file is refused unless each one is empty, or is named in `ignored` by its name_key.
+pub fn each_row(
+  text: Str,
+  columns: [Text],
+  ignored: [Text],
+  handle: fn(Row) fails BadRow,
+) -> Layout {
+  var reader = open(text, columns), mistakes = List<Mistake>()
+  heading_line = reader.line()
+  var unused = List<UnusedColumn>()
+  for at, heading in reader.names {
+    if not is_used(heading, columns) {
+      unused.push(UnusedColumn { at, name: column_name(reader, at) })
+    }
+  }
 
   loop {
     has_row = reader.next() catch e {
@@ -123,29 +180,25 @@ pub fn each_row(text: Str, columns: [Str], handle: fn(Row) fails BadRow) -> Layo
     if not has_row { break }
 
     // Spreadsheets often end a file with rows of bare commas.
-    if reader.row.all(cell => cell.is_blank()) { continue }
+    if reader.cells().all(cell => cell.is_blank()) { continue }
+
+    for edit column in unused { column.note_row(reader) }
 
     if find_stray_quote(reader, columns) is some(mistake) {
       mistakes.push(mistake)
       continue
     }
 
-    empty.retain(at => reader.row[at].is_blank())
-
-    // The whole column has to be mended, so it's only named once.
-    while watched.find_where(at => street_names.is_direction(reader.row[at])) is some(found) {
-      mistakes.push(stray_direction(reader, watched.remove(found)))
-    }
-
     handle(Row { reader }) catch e {
-      mistakes.push(Mistake { line: reader.line, message: e.message })
+      mistakes.push(Mistake { line: reader.line(), message: e.message })
     }
   }
 
-  if not mistakes.is_empty() { fail Unreadable { mistakes } }
-
-  Layout {
-    has_towns: reader.names.has("town"),
-    unused_columns: unused.filter(at => not empty.has(at)).map(at => column_name(reader, at)),
+  if find_unlisted(unused, ignored, heading_line) is some(mistake) { mistakes.push(mistake) }
+  mistakes.append(unused.filter_map(column => column.stray_direction()))
+  if not mistakes.is_empty() {
+    fail Unreadable { mistakes: mistakes.sorted_by(it => it.line) }
   }
+
+  Layout { has_towns: reader.names.has("town") }
 }

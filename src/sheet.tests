@@ -1,9 +1,12 @@
 import random
 
-// Returns the `id` of each row that's read, or none if the file is refused.
+// Returns the `id` of each row that's read, or none if the file is refused. Every other column is
+// listed, however quotes have changed its heading.
 fn ids_in(text: Str) -> List<Text>? {
   var ids = List<Text>()
-  _ = each_row(text, ["id"], row => ids.push(row.cell("id"))) catch _ { return none }
+  reader = open(text, ["id"]) catch _ { return none }
+  ignored = List.filled_by(reader.names.size, at => column_name(reader, at))
+  _ = each_row(text, ["id"], ignored, row => ids.push(row.cell("id"))) catch _ { return none }
   ids
 }
 
@@ -60,12 +63,20 @@ test "every column is used, named as unused, or has nothing in it" (others: List
       rows[line + 1].push(if is_filled { "Ave" } else { " " })
     }
 
-    if column.is_headed {
-      expected.push("x{at}")
-    } else if column.cells.has(true) {
-      expected.push("column {at + 2}")
+    if column.cells.has(true) {
+      expected.push(if column.is_headed { "x{at}" } else { "column {at + 2}" })
     }
   }
 
-  expect each_row(file_of(rows), ["id"], _ => {}).unused_columns == expected
+  expect each_row(file_of(rows), ["id"], expected, _ => {}) succeeds
+  _ = each_row(file_of(rows), ["id"], [], _ => {}) catch e {
+    expect e.mistakes.size == 1 and e.mistakes[0].message.contains(": {expected.join(", ")}. ")
+    return
+  }
+
+  expect expected.is_empty()
+}
+
+test "headings that are only spaces aren't repeats of each other" {
+  expect ids_in("id, , ,,\n1,,x,,\n") == ["1"]
 }
