@@ -436,3 +436,14 @@ test "there's a report just when each column of each file is used, empty or righ
     for round in 0..10 { expect_columns_accounted_for(edit rng, has_list: round >= 2) }
   })
 }
+
+test "a name that was given to another street doesn't join the two" with scenarios {
+  ranges = "street,low,high,side,center\nOLD MAIN ST,1,99,both,North\n"
+  with_files(ranges, "number,street,center\n5,Bypass Rd,North\n", () => {
+    write_file("n", "former,current\nMain St,Old Main St\nBypass Rd,Main Street\n")
+    expect run_command("r a --aliases n") == refusal(
+      "n, line 3: its current name is the former name on line 2. "
+        + "Point each former name straight at today's name"
+    )
+  })
+}
