@@ -28,6 +28,12 @@ pub spec fn Aliases.renames(self, town_key: Str, name: StreetName) -> Bool {
   @renamings.has((town_key, name)) or @renamings.has(("", name))
 }
 
+// One alias, in this town or in every town, has both of these names.
+spec fn Aliases.pairs(self, town_key: Str, former: StreetName, current: StreetName) -> Bool {
+  (@renamings.get((town_key, former)) is some(local) and local.current == current)
+    or (@renamings.get(("", former)) is some(general) and general.current == current)
+}
+
 fn Aliases.renaming(self, town: Str, name: StreetName) -> Renaming? {
   if @renamings.get((town, copy name)) is some(local) { return local }
   try @renamings.get(("", copy name))
@@ -51,6 +57,9 @@ fn Aliases.follow(self, town: Str, name: StreetName) -> StreetName? {
 pub fn Aliases.current_name(self, town: Str, name: StreetName) -> StreetName {
   claim if not @renames(unicode.name_key(town), name) { result == name }
   claim not @renames(unicode.name_key(town), result)
+
+  // No name is reached by way of another, which may since have been given to a different street.
+  claim result == name or @pairs(unicode.name_key(town), name, result)
 
   @follow(unicode.name_key(town), name) else panic("circles are refused when aliases are read")
 }

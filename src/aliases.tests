@@ -1,3 +1,4 @@
+import random
 import ./directory { Directory }
 
 fn are_joined(rows: Str, a: Str, b: Str, town: Str = "") -> Bool {
@@ -63,43 +64,86 @@ test "aliases that are accepted give every name a current one" (
   }
 }
 
-type Renamings = List<(Street, Street, Town)> where it.size <= 6
+type Alias = (Street, Street, Town)
+type Renamings = List<Alias> where it.size <= 6
 
-// Returns none if the renamings never end.
-fn latest_name(rows: Renamings, town: Town, street: Street) -> Street? {
-  var name = street
-  for _ in Street.all {
-    own = rows.filter(row => row.0 == name and row.1 != name)
-    row = own.first_where(it => it.2 == town)
-      else own.first_where(it => it.2 == :anywhere)
-      else return name
-    name = row.1
-  }
-
-  none
+// Returns the position of the row that renames a street in a town. Those that have no aliases of
+// their own are like `anywhere`.
+fn renamer(rows: [Alias], town: Town, street: Street) -> Int? {
+  rows.find_where(row => row.0 == street and row.1 != street and row.2 == town)
+    else rows.find_where(row => row.0 == street and row.1 != street and row.2 == :anywhere)
 }
 
-test "aliases are refused, or join streets, just when a plain list of them says so" (
-  rows: Renamings,
-) {
+fn todays_name(rows: [Alias], town: Town, street: Street) -> Street {
+  rows[renamer(rows, town, street) else return street].1
+}
+
+// Returns the two lines of each chain.
+fn chains_in(rows: [Alias]) -> List<(Int, Int)> {
+  var chains = List<(Int, Int)>()
+  for town in Town.all {
+    for street in Street.all {
+      first = renamer(rows, town, street) else continue
+      second = renamer(rows, town, rows[first].1) else continue
+      chains.push((first + 2, second + 2))
+    }
+  }
+
+  chains
+}
+
+fn chain_mistake(first: Int, second: Int) -> Text {
+  "{first}: its current name is the former name on line {second}. "
+    + "Point each former name straight at today's name"
+}
+
+fn expect_same_as_plain_list(rows: [Alias]) {
   text = rows
     .map(((former, current, town)) => {
       "{former.name},{current.name},{if town == :anywhere { "" } else { town.name }}\n"
     })
     .join("")
 
+  mistakes = mistakes_in(text)
   changes = rows.filter(row => row.0 != row.1)
   has_fork = changes.any(a => changes.any(b => a.0 == b.0 and a.2 == b.2 and a.1 != b.1))
-  has_circle = Town.all.any(town => Street.all.any(name => latest_name(rows, town, name) is none))
-  expect mistakes_in(text).is_empty() == not (has_fork or has_circle)
-  if has_fork or has_circle { return }
+  chains = chains_in(rows)
+  expect mistakes.is_empty() == (not has_fork and chains.is_empty())
+  if has_fork { return }
 
+  // Each mistake is a chain, and each line that's in a chain is named.
+  named = chains.filter(chain => mistakes.has(chain_mistake(chain.0, chain.1)))
+  expect Set.of(named).size == mistakes.size
+  expect Set.of(named.map(it => it.0) + named.map(it => it.1))
+    == Set.of(chains.map(it => it.0) + chains.map(it => it.1))
+  if not chains.is_empty() { return }
+
+  var names = Directory(read("former,current,town\n{text}").0)
   for town in Town.all {
     for a in Street.all {
       for b in Street.all {
-        expect are_joined(text, a.name, b.name, town.name)
-          == (latest_name(rows, town, a) == latest_name(rows, town, b))
+        expect (names.street_id(town.name, a.name) == names.street_id(town.name, b.name))
+          == (todays_name(rows, town, a) == todays_name(rows, town, b))
       }
     }
+  }
+}
+
+test "aliases are refused, or join streets, just when a plain list of them says so" (
+  rows: Renamings,
+) {
+  expect_same_as_plain_list(rows)
+}
+
+// A long list is nearly always refused, so these are short.
+test "and likewise for many short lists" (seed: u64) {
+  var rng = random.new(seed)
+  for _ in 0..30 {
+    var rows = List<Alias>()
+    for _ in 0..2 + rng.below(3) {
+      rows.push((Street.all[rng.below(4)], Street.all[rng.below(4)], Town.all[rng.below(3)]))
+    }
+
+    expect_same_as_plain_list(rows)
   }
 }
