@@ -15,9 +15,6 @@
   files are given, so that heading has to be changed. Should it pass where the column isn't used?
 - **Can one town be exempt from a renaming for every town?** Not today: an alias from Main St to Main
   St in Ash is ignored, so Main St to N Main St still applies there. List the other towns instead.
-- **What if a former name was given to another street?** With Main St to Old Main St, and Bypass Rd to
-  Main St, all three are taken as one street, with no warning. The files don't say which Main St a row
-  means. The alternative is to refuse every chain of renamings.
 - **Is N West St the same as North West St?** Taken as no, as E St isn't East St, so it takes an alias.
   Without one, its addresses are reported as on an unknown street.
 - **Is a county list with no addresses a pass?** Today it is, with a total of 0 and exit code 0. A
@@ -52,9 +49,10 @@
 - Where a name has only directions and a street type, a single letter is taken as the street's own
   name. So E St isn't East St, and Avenue N isn't Avenue North.
 - An alias renames one whole name, in both files: one for Mill Rd says nothing about N Mill Rd.
-  Renamings are followed to the latest, and a town's own comes before one for every town. A name with
-  two current names is refused, and so is a circle. An alias between two spellings of one name is
-  ignored.
+  A town's own comes before one for every town. A name with two current names is refused. An alias
+  between two spellings of one name is ignored.
+- Every line that's in a chain of aliases is named, with a line that it's chained to. Two aliases for
+  every town are a chain even if each town in the files overrides one of them.
 - An extension takes only numbers that no range has, and never passes over another center's address.
   The closer of the center's ranges is extended, however far away it is.
 - Ranges that claim the same address are redrawn in one edit. Overlaps are only reported where the

@@ -2,13 +2,16 @@
 //
 // An alias points one way, and a name can only point to one other. If aliases simply grouped names,
 // then a Main St that became both N Main St and S Main St would join those two streets.
+//
+// Nor is one renaming followed by another. A street that was renamed twice looks just like a name
+// that was passed on to a different street, so such a chain is refused.
 import unicode
 import ./sheet { BadRow, Layout, Row }
 import ./street_names { StreetName }
 
 pub const columns: List<Text> = ["former", "current"]
 
-data Renaming { current: StreetName, line: Size }
+data Renaming { town: Text, former: StreetName, current: StreetName, line: Size }
 
 // The keys are towns and former names. A blank town stands for every town.
 pub type Aliases { renamings: Map<(Text, StreetName), Renaming> = Map() }
@@ -39,21 +42,6 @@ fn Aliases.renaming(self, town: Str, name: StreetName) -> Renaming? {
   try @renamings.get(("", copy name))
 }
 
-// Follows a name through each renaming in a town, given as its name_key. Returns none if they go
-// round in a circle.
-fn Aliases.follow(self, town: Str, name: StreetName) -> StreetName? {
-  claim if not @renames(town, name) { result == name }
-  claim if result is some(latest) { not @renames(town, latest) }
-
-  var current = copy name, passed = Set<StreetName>()
-  while @renaming(town, current) is some(renaming) {
-    if not passed.add(current) { return none }
-    current = renaming.current
-  }
-
-  current
-}
-
 pub fn Aliases.current_name(self, town: Str, name: StreetName) -> StreetName {
   claim if not @renames(unicode.name_key(town), name) { result == name }
   claim not @renames(unicode.name_key(town), result)
@@ -61,7 +49,13 @@ pub fn Aliases.current_name(self, town: Str, name: StreetName) -> StreetName {
   // No name is reached by way of another, which may since have been given to a different street.
   claim result == name or @pairs(unicode.name_key(town), name, result)
 
-  @follow(unicode.name_key(town), name) else panic("circles are refused when aliases are read")
+  town_key = unicode.name_key(town)
+  renaming = @renaming(town_key, name) else return name
+  if @renaming(town_key, renaming.current) is not none {
+    panic("chains are refused when aliases are read")
+  }
+
+  renaming.current
 }
 
 fn read_name(row: Row, column: Str) -> StreetName {
@@ -73,23 +67,49 @@ fn Aliases.add(edit self, row: Row) {
   current = read_name(row, "current")
   if former == current { return }
 
-  key = (unicode.name_key(row.town()), former)
-  earlier = @renamings.get_or_insert(key, Renaming { current, line: row.line() })
+  town = unicode.name_key(row.town())
+  earlier =
+    @renamings.get_or_insert((town, former), Renaming { town, former, current, line: row.line() })
   if earlier.current != current {
     fail BadRow { message: "line {earlier.line} gives {row.cell("former")} another current name" }
   }
+}
+
+// Returns pairs of lines whose aliases apply in one town, where the first's current name is the
+// second's former name. Every line that's in a chain is in some pair, but there may be more chains.
+fn Aliases.chains(self) -> List<(Size, Size)> {
+  all = @renamings.values()
+  general_by_current = all.filter(it => it.town.is_empty()).group_by(it => it.current)
+  local_by_former = all.filter(it => not it.town.is_empty()).group_by(it => it.former)
+
+  var chains = Set<(Size, Size)>()
+  for alias in all {
+    if @renaming(alias.town, alias.current) is some(next) { chains.add((alias.line, next.line)) }
+
+    // An alias for every town also leads on to a town's own, unless that town overrides it.
+    if alias.town.is_empty() {
+      later = local_by_former.get(alias.current) else continue
+      next = later.first_where(it => not @renamings.has((it.town, alias.former))) else continue
+      chains.add((alias.line, next.line))
+    } else {
+      earlier = general_by_current.get(alias.former) else continue
+      first = earlier.first_where(it => not @renamings.has((alias.town, it.former))) else continue
+      chains.add((first.line, alias.line))
+    }
+  }
+
+  chains.keys().sorted()
 }
 
 pub fn read(text: Str, ignored: [Text] = []) -> (Aliases, Layout) {
   var aliases = Aliases()
   layout = sheet.each_row(text, columns, ignored, row => aliases.add(row))
 
-  var mistakes = List<sheet.Mistake>()
-  for (town, former), renaming in aliases.renamings {
-    if aliases.follow(town, former) is none {
-      mistakes.push(sheet.Mistake { line: renaming.line, message: "the renamings go in a circle" })
-    }
-  }
+  mistakes = aliases.chains().map(((line, next_line)) => sheet.Mistake {
+    line,
+    message: "its current name is the former name on line {next_line}. "
+      + "Point each former name straight at today's name",
+  })
 
   if not mistakes.is_empty() { fail sheet.Unreadable { mistakes } }
   (aliases, layout)

@@ -14,8 +14,8 @@ fn mistakes_in(rows: Str) -> List<Text> {
   []
 }
 
-test "a former name is paired however it's abbreviated, through any number of renamings" {
-  rows = "Mill Rd,River Road,\nPond Lane,Mill Road,\nPond Ln,Mill Rd,\nRiver Rd,River Road,"
+test "a former name is paired however it's abbreviated, and a street may have several" {
+  rows = "Mill Rd,River Road,\nPond Lane,River Road,\nPond Ln,River Rd,\nRiver Rd,River Road,"
   expect are_joined(rows, each("MILL ROAD", "Pond Ln"), "River Rd")
   expect not are_joined(rows, "Mill Lane", "River Rd")
 }
@@ -42,8 +42,14 @@ test "a name that became two streets is refused" {
 
 test "a circle is refused, even if it only closes in one town" {
   expect mistakes_in("A Rd,B Rd,\nB Rd,A Rd,").size == 2
-  expect mistakes_in("A Rd,B Rd,Ash\nB Rd,A Rd,") == ["2: the renamings go in a circle"]
+  expect mistakes_in("A Rd,B Rd,Ash\nB Rd,A Rd,") == [chain_mistake(2, 3), chain_mistake(3, 2)]
   expect mistakes_in("A Rd,B Rd,Ash\nB Rd,A Rd,Elm").is_empty()
+}
+
+test "two aliases are only a chain in a town where both apply" {
+  expect mistakes_in("A Rd,B Rd,\nB Rd,C Rd,Ash") == [chain_mistake(2, 3)]
+  expect mistakes_in("A Rd,B Rd,\nB Rd,C Rd,Ash\nA Rd,C Rd,Ash").is_empty()
+  expect mistakes_in("A Rd,B Rd,Ash\nB Rd,C Rd,Elm").is_empty()
 }
 
 type Street = oak | elm | fir | yew

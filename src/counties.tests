@@ -35,19 +35,34 @@ pub data Alias { former: Text, current: Text, town: Text }
 
 pub data County { rows: List<Row>, homes: List<Home>, aliases: List<Alias> }
 
-// A name is only renamed to one that's later in `order`, so there are no circles.
+// Returns the position of a name's current name in a town, which is given by its spellings.
+fn renamed(aliases: [Alias], town: [Text], name: Int) -> Int {
+  own = aliases.filter(it => names[name].has(it.former))
+  alias = own.first_where(it => town.has(it.town))
+    else own.first_where(it => it.town == "")
+    else return name
+  meaning(names, alias.current)
+}
+
+fn has_chain(aliases: [Alias]) -> Bool {
+  for town in towns + [[""]] {
+    for name in 0..names.size {
+      current = renamed(aliases, town, name)
+      if renamed(aliases, town, current) != current { return true }
+    }
+  }
+
+  false
+}
+
 fn draw_aliases(edit rng: Rng) -> List<Alias> {
-  var order = copy names, aliases = List<Alias>()
-  rng.shuffle(edit order)
-  for at in 0..order.size - 1 {
+  var aliases = List<Alias>()
+  for name in names {
     for town in ["", any_of(edit rng, towns)] {
-      if rng.below(3) > 0 { continue }
-      later = at + 1 + rng.below(order.size - at - 1)
-      aliases.push(Alias {
-        former: pick(edit rng, order[at]),
-        current: pick(edit rng, order[later]),
-        town,
-      })
+      if rng.below(2) > 0 { continue }
+      current = any_of(edit rng, names.filter(other => other != name))
+      alias = Alias { former: pick(edit rng, name), current, town }
+      if not has_chain(aliases + [alias]) { aliases.push(alias) }
     }
   }
 
@@ -101,14 +116,7 @@ pub type Street = (Int, Int)
 
 pub fn County.street(self, town: Str, street: Str) -> Street {
   place = meaning(towns, town)
-  var name = meaning(names, street)
-  loop {
-    renamings = @aliases.filter(it => names[name].has(it.former))
-    alias = renamings.first_where(it => towns[place].has(it.town))
-      else renamings.first_where(it => it.town == "")
-      else return (place, name)
-    name = meaning(names, alias.current)
-  }
+  (place, renamed(@aliases, towns[place], meaning(names, street)))
 }
 
 pub fn center_of(written: Str) -> Int { meaning(centers, written) }
