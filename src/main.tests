@@ -447,3 +447,24 @@ test "a name that was given to another street doesn't join the two" with scenari
     )
   })
 }
+
+test "a town can be exempted from a renaming for every town" with scenarios {
+  ranges = """
+    street,low,high,side,center,town
+    MAIN ST,1,99,both,North,Ash
+    N MAIN ST,1,99,both,Harbor,Ash
+    MAIN ST,1,99,both,Harbor,Birch
+    """
+
+  addresses = """
+    number,street,center,town
+    5,Main St,North,Ash
+    5,N Main St,Harbor,Ash
+    5,N Main St,Harbor,Birch
+    """
+
+  with_files(ranges, addresses, () => {
+    write_file("n", "former,current,town\nMain St,N Main St,\nMain St,Main Street,Ash\n")
+    expect run_command("r a --aliases n") == CommandResult { stdout: all_agreeing(3) }
+  })
+}
