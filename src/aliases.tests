@@ -73,11 +73,15 @@ test "aliases that are accepted give every name a current one" (
 type Alias = (Street, Street, Town)
 type Renamings = List<Alias> where it.size <= 6
 
+// An alias from a name to itself means nothing unless it has a town.
+fn counts(row: Alias) -> Bool { row.0 != row.1 or row.2 != :anywhere }
+
 // Returns the position of the row that renames a street in a town. Those that have no aliases of
 // their own are like `anywhere`.
 fn renamer(rows: [Alias], town: Town, street: Street) -> Int? {
-  rows.find_where(row => row.0 == street and row.1 != street and row.2 == town)
-    else rows.find_where(row => row.0 == street and row.1 != street and row.2 == :anywhere)
+  at = try (rows.find_where(row => counts(row) and row.0 == street and row.2 == town)
+    else rows.find_where(row => counts(row) and row.0 == street and row.2 == :anywhere))
+  if rows[at].1 == street { none } else { at }
 }
 
 fn todays_name(rows: [Alias], town: Town, street: Street) -> Street {
@@ -111,8 +115,8 @@ fn expect_same_as_plain_list(rows: [Alias]) {
     .join("")
 
   mistakes = mistakes_in(text)
-  changes = rows.filter(row => row.0 != row.1)
-  has_fork = changes.any(a => changes.any(b => a.0 == b.0 and a.2 == b.2 and a.1 != b.1))
+  counted = rows.filter(row => counts(row))
+  has_fork = counted.any(a => counted.any(b => a.0 == b.0 and a.2 == b.2 and a.1 != b.1))
   chains = chains_in(rows)
   expect mistakes.is_empty() == (not has_fork and chains.is_empty())
   if has_fork { return }

@@ -60,7 +60,7 @@ fn draw_aliases(edit rng: Rng) -> List<Alias> {
   for name in names {
     for town in ["", any_of(edit rng, towns)] {
       if rng.below(2) > 0 { continue }
-      current = any_of(edit rng, names.filter(other => other != name))
+      current = any_of(edit rng, names)
       alias = Alias { former: pick(edit rng, name), current, town }
       if not has_chain(aliases + [alias]) { aliases.push(alias) }
     }
