@@ -13,8 +13,6 @@
 - **What if a file has something else under a heading that another file uses,** such as `side` or
   `current` in the county's list? `--ignore` refuses all nine of the program's headings, whichever
   files are given, so that heading has to be changed. Should it pass where the column isn't used?
-- **Can one town be exempt from a renaming for every town?** Not today: an alias from Main St to Main
-  St in Ash is ignored, so Main St to N Main St still applies there. List the other towns instead.
 - **Is N West St the same as North West St?** Taken as no, as E St isn't East St, so it takes an alias.
   Without one, its addresses are reported as on an unknown street.
 - **Is a county list with no addresses a pass?** Today it is, with a total of 0 and exit code 0. A
@@ -50,7 +48,8 @@
   name. So E St isn't East St, and Avenue N isn't Avenue North.
 - An alias renames one whole name, in both files: one for Mill Rd says nothing about N Mill Rd.
   A town's own comes before one for every town. A name with two current names is refused. An alias
-  between two spellings of one name is ignored.
+  from a name to itself, in any spelling, is ignored if it has no town. With a town, it counts as that
+  name's current name there, and needs the other files to have towns.
 - Every line that's in a chain of aliases is named, with a line that it's chained to. Two aliases for
   every town are a chain even if each town in the files overrides one of them.
 - An extension takes only numbers that no range has, and never passes over another center's address.

@@ -13,7 +13,8 @@ pub const columns: List<Text> = ["former", "current"]
 
 data Renaming { town: Text, former: StreetName, current: StreetName, line: Size }
 
-// The keys are towns and former names. A blank town stands for every town.
+// The keys are towns and former names. A blank town stands for every town. A town's alias from a
+// name to itself renames nothing, and is kept only to override the one for every town.
 pub type Aliases { renamings: Map<(Text, StreetName), Renaming> = Map() }
 
 pub fn Aliases.new() -> Aliases {
@@ -26,9 +27,10 @@ pub fn Aliases.new() -> Aliases {
 
 pub fn Aliases.name_towns(self) -> Bool { @renamings.any((key, _) => not key.0.is_empty()) }
 
-// Some alias has this former name, in this town or in every town.
+// The alias that applies to this name in this town gives it another name.
 pub spec fn Aliases.renames(self, town_key: Str, name: StreetName) -> Bool {
-  @renamings.has((town_key, name)) or @renamings.has(("", name))
+  (@renamings.get((town_key, name)) else @renamings.get(("", name))) is some(alias)
+    and alias.current != name
 }
 
 // One alias, in this town or in every town, has both of these names.
@@ -38,12 +40,12 @@ spec fn Aliases.pairs(self, town_key: Str, former: StreetName, current: StreetNa
 }
 
 fn Aliases.renaming(self, town: Str, name: StreetName) -> Renaming? {
-  if @renamings.get((town, copy name)) is some(local) { return local }
-  try @renamings.get(("", copy name))
+  alias = try (@renamings.get((town, copy name)) else @renamings.get(("", copy name)))
+  if alias.current == name { none } else { alias }
 }
 
 pub fn Aliases.current_name(self, town: Str, name: StreetName) -> StreetName {
-  claim if not @renames(unicode.name_key(town), name) { result == name }
+  claim (result != name) == @renames(unicode.name_key(town), name)
   claim not @renames(unicode.name_key(town), result)
 
   // No name is reached by way of another, which may since have been given to a different street.
@@ -65,9 +67,9 @@ fn read_name(row: Row, column: Str) -> StreetName {
 fn Aliases.add(edit self, row: Row) {
   former = read_name(row, "former")
   current = read_name(row, "current")
-  if former == current { return }
-
   town = unicode.name_key(row.town())
+  if former == current and town.is_empty() { return }
+
   earlier =
     @renamings.get_or_insert((town, former), Renaming { town, former, current, line: row.line() })
   if earlier.current != current {
@@ -78,7 +80,7 @@ fn Aliases.add(edit self, row: Row) {
 // Returns pairs of lines whose aliases apply in one town, where the first's current name is the
 // second's former name. Every line that's in a chain is in some pair, but there may be more chains.
 fn Aliases.chains(self) -> List<(Size, Size)> {
-  all = @renamings.values()
+  all = @renamings.values().filter(it => it.former != it.current)
   general_by_current = all.filter(it => it.town.is_empty()).group_by(it => it.current)
   local_by_former = all.filter(it => not it.town.is_empty()).group_by(it => it.former)
 

@@ -52,6 +52,13 @@ test "two aliases are only a chain in a town where both apply" {
   expect mistakes_in("A Rd,B Rd,Ash\nB Rd,C Rd,Elm").is_empty()
 }
 
+test "a town's alias from a name to itself is no part of a chain, and can break one" {
+  expect are_joined("A Rd,B Rd,\nB Rd,B Rd,Ash", "A Rd", "B Rd", "Ash")
+  expect are_joined("A Rd,B Rd,Ash\nB Rd,C Rd,\nB Rd,B Rd,Ash", "A Rd", "B Rd", "Ash")
+  expect not are_joined("A Rd,B Rd,\nB Rd,C Rd,Ash\nA Rd,A Rd,Ash", "A Rd", "C Rd", "Ash")
+  expect are_joined("A Rd,A Rd,\nA Rd,B Rd,", "A Rd", "B Rd")
+}
+
 type Street = oak | elm | fir | yew
 type Town = anywhere | ash | birch
 

@@ -210,7 +210,7 @@ test "an alias pairs a former name" with scenarios {
     expect run_command("r a").exit_code == 1
     write_file("n", "former,current\nMill Road,River Rd\n")
     expect run_command("r a --aliases n").exit_code == 0
-    write_file("n", "former,current,town\nMill Road,River Rd,Ash\n")
+    write_file("n", "former,current,town\nMill Road,{each("River Rd", "Mill Rd")},Ash\n")
     expect run_command("r a --aliases n")
       == refusal("an alias names a town, but the other files have no town column")
   })
