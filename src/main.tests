@@ -468,3 +468,41 @@ test "a town can be exempted from a renaming for every town" with scenarios {
     expect run_command("r a --aliases n") == CommandResult { stdout: all_agreeing(3) }
   })
 }
+
+// Returns the steps that are drafted where County Farm Rd has become Orchard Ln.
+fn steps_for(ranges: [Str], addresses: [Str]) -> List<Text> {
+  write_file("r", "street,low,high,side,center\n{ranges.join("\n")}")
+  write_file("a", "number,street,center\n{addresses.join("\n")}")
+  write_file("n", "former,current\nCounty Farm Road,Orchard Lane\n")
+  run_command("r a --aliases n --csv edits").stdout.lines()[1..].map(line => "{line}")
+}
+
+test "an edit keeps a street's current name, whichever row comes first" with scenarios {
+  (farm, orchard) = ("COUNTY FARM RD,1,99,both,North", "ORCHARD LN,1,99,both,North")
+  with_files("", "", () => {
+    expect steps_for([farm, orchard], ["5,Orchard Lane,North"])
+      == ["1,remove,2,COUNTY FARM RD,,1,99,both,North", "1,keep,3,ORCHARD LN,,1,99,both,North"]
+    expect steps_for([orchard, farm], ["5,Orchard Lane,North"])
+      == ["1,keep,2,ORCHARD LN,,1,99,both,North", "1,remove,3,COUNTY FARM RD,,1,99,both,North"]
+  })
+}
+
+test "and whichever center wins" with scenarios {
+  ranges = ["COUNTY FARM RD,1,99,both,North", "ORCHARD LN,90,199,both,Harbor"]
+  removals: List<Text> = [
+    "1,remove,2,COUNTY FARM RD,,1,99,both,North",
+    "1,remove,3,ORCHARD LN,,90,199,both,Harbor",
+  ]
+  with_files("", "", () => {
+    expect steps_for(ranges, ["95,Orchard Lane,North"])
+      == removals + ["1,add,,ORCHARD LN,,1,99,both,North", "1,add,,ORCHARD LN,,100,199,both,Harbor"]
+    expect steps_for(ranges, ["95,Orchard Lane,Bay"])
+      == removals + [
+        "1,add,,COUNTY FARM RD,,1,94,both,North",
+        "1,add,,ORCHARD LN,,90,94,both,Harbor",
+        "1,add,,ORCHARD LN,,95,95,both,Bay",
+        "1,add,,ORCHARD LN,,96,199,both,Harbor",
+        "1,add,,COUNTY FARM RD,,96,99,both,North",
+      ]
+  })
+}
