@@ -60,6 +60,12 @@ pub fn Aliases.current_name(self, town: Str, name: StreetName) -> StreetName {
   renaming.current
 }
 
+pub fn Aliases.is_former_name(self, town: Str, street: Str) -> Bool {
+  claim result == (StreetName.read(street) is some(name) and @renames(unicode.name_key(town), name))
+
+  StreetName.read(street) is some(name) and @renaming(unicode.name_key(town), name) is not none
+}
+
 fn read_name(row: Row, column: Str) -> StreetName {
   StreetName.read(row.cell(column)) else fail row.bad_cell(column, "a name")
 }

@@ -139,6 +139,12 @@ pub fn County.calls(self) -> Calls {
   calls
 }
 
+// The calls that would find a row if they gave the street's current name, with no aliases to help.
+pub fn County.calls_by_current_name(self) -> Calls {
+  rows = @rows.filter(row => @street(row.town, row.street).1 == meaning(names, row.street))
+  County { ..self, rows }.calls()
+}
+
 pub fn County.centers_for(self, calls: Calls, home: Home) -> List<Int> {
   calls.get((@street(home.town, home.street), home.number)) else []
 }

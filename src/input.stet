@@ -52,6 +52,10 @@ fn read_end(row: Row, column: Str) -> HouseNumber {
   whole_number(row.cell(column)) else fail row.bad_cell(column, "a number of up to 18 digits")
 }
 
+pub spec fn knows_its_name(origin: Origin, directory: Directory) -> Bool {
+  origin.has_former_name == directory.aliases.is_former_name(origin.town, origin.street)
+}
+
 fn read_range(row: Row, edit directory: Directory) -> Range {
   claim keeps_ids(old directory, directory)
   claim if succeeds {
@@ -62,6 +66,8 @@ fn read_range(row: Row, edit directory: Directory) -> Range {
     result.origin.town == row.town() and result.origin.street == row.cell("street")
   }
 
+  claim if succeeds { knows_its_name(result.origin, directory) }
+
   street = read_street(row, edit directory)
   low = read_end(row, "low")
   high = read_end(row, "high")
@@ -71,7 +77,14 @@ fn read_range(row: Row, edit directory: Directory) -> Range {
 
   side = side_of(row.cell("side").lower_ascii()) else fail row.bad_cell("side", "odd, even or both")
   center = directory.center(row.cell("center"))
-  origin = Origin { line: row.line(), street: row.cell("street"), town: row.town() }
+  has_former_name = directory.aliases.is_former_name(row.town(), row.cell("street"))
+  origin = Origin {
+    line: row.line(),
+    street: row.cell("street"),
+    town: row.town(),
+    has_former_name,
+  }
+
   Range { street, side, low, high, center, origin }
 }
 
@@ -98,6 +111,7 @@ pub fn read_ranges(
   claim if succeeds {
     every range in result.0 {
       directory.gave(range.origin.town, range.origin.street, range.street)
+        and knows_its_name(range.origin, directory)
     }
   }
 

@@ -32,7 +32,7 @@ test "the two files share their streets and centers" {
     ["unit"],
   )
 
-  origin = Origin { line: 2, street: "MILL RD", town: "Ash" }
+  origin = Origin { line: 2, street: "MILL RD", town: "Ash", has_former_name: false }
   expect ranges
     == [Range { street: 0, side: :odd, low: 101, high: 399, center: "North Fire", origin }]
   expect addresses == [

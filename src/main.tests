@@ -324,8 +324,11 @@ fn expect_same_report(county: County, listed: [List<Text>], steps: [List<Text>])
 
 // Follows the accepted edits as they were printed, and looks at where calls go then.
 fn expect_safe_choice(county: County, listed: [List<Text>], accepted: [List<Text>]) {
-  (before, after) = (county.calls(), county.following(accepted).calls())
+  edited = county.following(accepted)
+  (before, after) = (county.calls(), edited.calls())
   for place, _ in before { expect after.has(place) }
+  by_current_name = edited.calls_by_current_name()
+  for place, _ in county.calls_by_current_name() { expect by_current_name.has(place) }
   for at, home in county.homes {
     (was, now) = (county.centers_for(before, home), county.centers_for(after, home))
     wanted = center_of(home.center)

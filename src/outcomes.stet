@@ -66,6 +66,24 @@ pub proof fn no_number_loses_its_center(found: Comparison, outcome: Outcome, add
   keeping_adds_up(outcome.accepted, address)
 }
 
+pub spec fn is_current_for(range: Range, address: Address) -> Bool {
+  range.covers(address) and not range.origin.has_former_name
+}
+
+// This too covers every number on every street.
+pub proof fn no_number_loses_its_current_name(
+  found: Comparison,
+  outcome: Outcome,
+  address: Address,
+  row: Range,
+) {
+  require is_outcome(found, outcome), found.routes.ranges.has(row), is_current_for(row, address)
+
+  claim any range in outcome.ranges { is_current_for(range, address) }
+
+  any_choice_fits(found, outcome.accepted, outcome.rejected)
+}
+
 // Accepting the edit that the report names is enough, whatever becomes of the others.
 pub proof fn the_named_edit_fixes_an_address(
   found: Comparison,

@@ -15,7 +15,9 @@ pub table Side.has(self, number: Int) -> Bool {
 }
 
 // The row of the routing table that a range came from, with its names as they were written there.
-pub data Origin { line: Size, street: Text, town: Text }
+// The call system doesn't have the aliases, so it can't find a street by its current name in a row
+// that has a former one.
+pub data Origin { line: Size, street: Text, town: Text, has_former_name: Bool }
 
 pub data Range {
   street: StreetId,
@@ -74,10 +76,15 @@ pub spec fn has_number(ranges: [Range], number: Int) -> Bool {
   any range in ranges { range.has(number) }
 }
 
+pub spec fn has_under_current_name(ranges: [Range], number: Int) -> Bool {
+  any range in ranges { range.has(number) and not range.origin.has_former_name }
+}
+
 // This is about every number, whether or not the county lists it.
 pub spec fn loses_no_number(before: [Range], after: [Range]) -> Bool {
   every number: Int {
-    if has_number(before, number) { has_number(after, number) }
+    (if has_number(before, number) { has_number(after, number) })
+      and (if has_under_current_name(before, number) { has_under_current_name(after, number) })
   }
 }
 

@@ -9,7 +9,8 @@ pub fn range(
   center: Str,
   street: StreetId = 0,
 ) -> Range {
-  Range { street, side, low, high, center, origin: Origin { line: 2, street: "Mill Rd", town: "" } }
+  origin = Origin { line: 2, street: "Mill Rd", town: "", has_former_name: false }
+  Range { street, side, low, high, center, origin }
 }
 
 pub fn address(number: HouseNumber, center: Str, street: StreetId = 0) -> Address {
