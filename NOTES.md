@@ -13,6 +13,9 @@
 - **What if a file has something else under a heading that another file uses,** such as `side` or
   `current` in the county's list? `--ignore` refuses all nine of the program's headings, whichever
   files are given, so that heading has to be changed. Should it pass where the column isn't used?
+- **Should a drafted range always have the street's current name?** Today, numbers that were only
+  under a former name can stay under it, and an extension or a new range can take that name too. The
+  call system won't find those by the current name.
 - **Is N West St the same as North West St?** Taken as no, as E St isn't East St, so it takes an alias.
   Without one, its addresses are reported as on an unknown street.
 - **Is a county list with no addresses a pass?** Today it is, with a total of 0 and exit code 0. A
@@ -28,6 +31,8 @@
 5. No edit leaves a house number without a center if it had one, listed by the county or not.
 6. A row that can't be read is never skipped or guessed at. I'm told where it is, and get no report.
 7. I get no report while a column with anything in it is neither used nor listed by me.
+8. No choice of edits leaves a house number only under a former name, if the table had it under the
+   current one.
 
 ## Other rules
 - Each row of the county's list counts as an address, even if it repeats another. A row of blank
@@ -56,6 +61,7 @@
   The closer of the center's ranges is extended, however far away it is.
 - Ranges that claim the same address are redrawn in one edit. Overlaps are only reported where the
   county has an address.
-- A drafted range spells its street as the row that it came from does. All of a street's new ranges
-  are in one edit, and each is for one side.
+- A drafted range spells its street as the row that it came from does. One that joins rows under a
+  former name and the current one has the current one. All of a street's new ranges are in one edit,
+  and each is for one side.
 - In CSV output, a cell that a spreadsheet would run as a formula gets a ' in front.

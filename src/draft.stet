@@ -45,12 +45,17 @@ pub spec fn are_justified(
   }
 }
 
-// Each of a group's numbers is in one of the redrawn ranges that the group owns.
+// Each of a group's numbers is in one of the redrawn ranges that the group owns, and one that
+// was under the street's current name still is.
 spec fn own_their_numbers(groups: [List<Range>], redrawn: [Range], owners: [Int]) -> Bool {
   every owner, group in groups {
     every number: Int {
       if routing.has_number(group, number) {
-        any at, range in redrawn { owners.get(at) == owner and range.has(number) }
+        any at, range in redrawn {
+          owners.get(at) == owner
+            and range.has(number)
+            and not (range.origin.has_former_name and routing.has_under_current_name(group, number))
+        }
       }
     }
   }

@@ -31,10 +31,13 @@ fn neighbors(ranges: [Range], number: Int, center: Str) -> List<Int> {
     .sorted_by(at => max(number - ranges[at].high, ranges[at].low - number))
 }
 
-// Each range is still in its place, with all the numbers that it had.
+// Each range is still in its place, with its name and all the numbers that it had.
 pub spec fn have_only_grown(before: [Range], after: [Range]) -> Bool {
   before.size <= after.size and every at, range in before {
-    after[at].side == range.side and after[at].low <= range.low and after[at].high >= range.high
+    after[at].origin == range.origin
+      and after[at].side == range.side
+      and after[at].low <= range.low
+      and after[at].high >= range.high
   }
 }
 

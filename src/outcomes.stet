@@ -81,7 +81,18 @@ pub proof fn no_number_loses_its_current_name(
 
   claim any range in outcome.ranges { is_current_for(range, address) }
 
-  any_choice_fits(found, outcome.accepted, outcome.rejected)
+  // Either the row is still there, or the edit that removes it adds another.
+  if outcome.accepted.first_where(proposal => proposal.removed.has(row)) is some(remover) {
+    prove found.draft.edits.has(remover)
+    prove routing.has_under_current_name(remover.removed, address.number)
+    prove routing.has_under_current_name(remover.added, address.number)
+    prove every range in remover.added { outcome.ranges.has(range) } by {
+      an_added_row_is_there(found, outcome, remover, range)
+    }
+  } else {
+    prove not removed_by(outcome.accepted).has(row)
+    prove outcome.ranges.has(row)
+  }
 }
 
 // Accepting the edit that the report names is enough, whatever becomes of the others.

@@ -63,6 +63,8 @@ pub fn Range.part(self, low: Int, high: Int, side: Side) -> Range? {
     piece.side == if side == :both { @side } else { side }
   }
 
+  claim if result is some(piece) { piece.origin == @origin }
+
   if @side != :both and side != :both and @side != side { return none }
   shared_side = if side == :both { @side } else { side }
   var first = max(low, @low), last = min(high, @high)

@@ -1,7 +1,7 @@
 // Redraws one street's ranges, within the numbers that they already cover, so that each point has
 // just one range and the right center.
 import ./points { Point }
-import ./routing { Range, Side, has_number, loses_no_number }
+import ./routing { Range, Side, has_number, has_under_current_name, loses_no_number }
 
 // Groups the ranges that claim an undisputed point together. A group is redrawn in one edit, so
 // that no edit relies on another being accepted.
@@ -50,6 +50,12 @@ fn redraw_side(group: [Range], wanted: [Point], side: Side) -> List<Range> {
   proved require side != :both or every range in group { range.side == :both }
   claim every number: Int {
     if side.has(number) and has_number(group, number) { has_number(result, number) }
+  }
+
+  claim every number: Int {
+    if side.has(number) and has_under_current_name(group, number) {
+      has_under_current_name(result, number)
+    }
   }
 
   ranges = group.filter_map(range => range.part(range.low, range.high, side))
@@ -106,7 +112,7 @@ fn cut(range: Range, moves: [Stretch]) -> List<Range> {
     if range.has(number) { has_number(result, number) }
   }
 
-  claim every piece in result { piece.side == range.side }
+  claim every piece in result { piece.side == range.side and piece.origin == range.origin }
 
   var pieces = List<Range>(), next: Int = range.low
   for stretch in moves {
@@ -124,7 +130,8 @@ fn cut(range: Range, moves: [Stretch]) -> List<Range> {
   pieces
 }
 
-// Joins pieces that have one center, if they overlap or touch. They're all on the same side.
+// Joins pieces that have one center, if they overlap or touch. They're all on the same side. The
+// joined range has the street's current name if any of its pieces does.
 fn join_neighbors(take pieces: List<Range>) -> List<Range> {
   proved require every a in pieces {
     every b in pieces { a.side == b.side }
@@ -149,6 +156,9 @@ fn join_neighbors(take pieces: List<Range>) -> List<Range> {
         and last.center == piece.center
         and piece.low <= last.high + step {
       last.high = max(last.high, piece.high)
+      if last.origin.has_former_name and not piece.origin.has_former_name {
+        last.origin = piece.origin
+      }
     } else {
       joined.push(piece)
     }
