@@ -509,3 +509,10 @@ test "and whichever center wins" with scenarios {
       ]
   })
 }
+
+test "a county list with no addresses is refused" with scenarios {
+  with_files(mill_ranges, "number,street,center{each("", "\n", "\n,,\n", "\n\n , ,\n")}", () => {
+    listing = each("", "--csv addresses", "--csv edits")
+    expect run_command("r a {listing}") == refusal("a: it has no addresses")
+  })
+}
