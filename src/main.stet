@@ -49,6 +49,9 @@ fn ignored_columns(list: Str) -> List<Text> {
 }
 
 fn compare(options: Options) -> Comparison {
+  // A run never passes without having tested an address.
+  claim if succeeds { not result.verdicts.is_empty() }
+
   ignored = ignored_columns(options.ignore else "")
   renamings = if options.aliases is some(file) {
     load(file, text => aliases.read(text, ignored)).0
