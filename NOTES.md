@@ -18,8 +18,6 @@
   call system won't find those by the current name.
 - **Is N West St the same as North West St?** Taken as no, as E St isn't East St, so it takes an alias.
   Without one, its addresses are reported as on an unknown street.
-- **Is a county list with no addresses a pass?** Today it is, with a total of 0 and exit code 0. A
-  scheduled run that only reads the exit code wouldn't notice an export that came out empty.
 
 ## Rules that must always hold
 1. Every county address is counted once: as agreeing, uncovered, claimed twice or misrouted.

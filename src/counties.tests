@@ -84,7 +84,7 @@ pub fn County.draw(edit rng: Rng) -> County {
     })
   }
 
-  for _ in 0..rng.below(40) {
+  for _ in 0..=rng.below(40) {
     county.homes.push(Home {
       number: rng.below(last_number + 1),
       unit: pick(edit rng, ["", "", "A", " 1/2"]),

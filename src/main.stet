@@ -64,6 +64,10 @@ fn compare(options: Options) -> Comparison {
     load(options.ranges, text => input.read_ranges(text, edit names, ignored))
   (addresses, address_layout) =
     load(options.addresses, text => input.read_addresses(text, edit names, ignored))
+  if addresses.is_empty() {
+    fail Refusal { messages: ["{options.addresses.path()}: it has no addresses"] }
+  }
+
   if range_layout.has_towns != address_layout.has_towns {
     fail Refusal { messages: ["the ranges and the addresses both need a town column, or neither"] }
   }

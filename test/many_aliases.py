@@ -17,9 +17,9 @@ def expect_answer(rows, refused_count):
 
 
 with open("ranges.csv", "w") as file:
-    file.write("street,town,low,high,side,center\n")
+    file.write("street,town,low,high,side,center\nMill Rd,Ash,1,9,odd,North\n")
 with open("addresses.csv", "w") as file:
-    file.write("number,street,town,center\n")
+    file.write("number,street,town,center\n1,Mill Rd,Ash,North\n")
 
 # Each pair of names is listed both ways round.
 expect_answer([(at, at ^ 1, "") for at in range(ROW_COUNT)], ROW_COUNT)
