@@ -516,3 +516,14 @@ test "a county list with no addresses is refused" with scenarios {
     expect run_command("r a {listing}") == refusal("a: it has no addresses")
   })
 }
+
+test "an option that's given twice is refused, and named" with scenarios {
+  (option, first, second) =
+    each(("--aliases", "m", "n"), ("--csv", "edits", "addresses"), ("--ignore", "zip", "unit"))
+  with_files(mill_ranges, mill_addresses, () => {
+    write_file("m", "former,current\nPond Rd,Mill Rd\n")
+    write_file("n", "former,current\nElm Rd,Oak Rd\n")
+    expect run_command("{option} {first} r a {option}{each(" ", "=")}{each(first, second)}")
+      == refusal("{option} was given twice (see --help)")
+  })
+}
