@@ -80,7 +80,7 @@ fn compare(options: Options) -> Comparison {
 }
 
 fn main() -> u8 {
-  options = cli.read<Options>("rangecheck") catch e { return cli.report(e) }
+  options = cli.read<Options>("rangecheck", reject_repeats: true) catch e { return cli.report(e) }
   found = compare(options) catch refusal {
     for message in refusal.messages { print_message(message) }
     return 2
