@@ -527,3 +527,34 @@ test "an option that's given twice is refused, and named" with scenarios {
       == refusal("{option} was given twice (see --help)")
   })
 }
+
+test "a row that comes out the same is kept, as it was written" with scenarios {
+  street = each("N MAIN ST", "North Main Street")
+  ranges = [
+    "COUNTY FARM RD,1,99,both,North",
+    "ORCHARD LN,1,99,both,North",
+    "N MAIN ST,1,120,both,North",
+    "{street},100,299,both,Harbor",
+  ]
+
+  with_files("", "", () => {
+    expect steps_for(ranges, ["5,Orchard Lane,North", "110,North Main Street,Harbor"]) == [
+      "1,remove,2,COUNTY FARM RD,,1,99,both,North",
+      "1,keep,3,ORCHARD LN,,1,99,both,North",
+      "2,remove,4,N MAIN ST,,1,120,both,North",
+      "2,keep,5,{street},,100,299,both,Harbor",
+      "2,add,,N MAIN ST,,1,99,both,North",
+    ]
+  })
+}
+
+test "and so is one whose ends aren't on its side" with scenarios {
+  ranges = ["MILL RD,0,100,odd,North", "MILL RD,91,199,odd,Harbor"]
+  with_files("", "", () => {
+    expect steps_for(ranges, ["95,Mill Rd,North"]) == [
+      "1,keep,2,MILL RD,,0,100,odd,North",
+      "1,remove,3,MILL RD,,91,199,odd,Harbor",
+      "1,add,,MILL RD,,101,199,odd,Harbor",
+    ]
+  })
+}
