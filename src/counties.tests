@@ -141,8 +141,17 @@ pub fn County.calls(self) -> Calls {
 
 // The calls that would find a row if they gave the street's current name, with no aliases to help.
 pub fn County.calls_by_current_name(self) -> Calls {
-  rows = @rows.filter(row => @street(row.town, row.street).1 == meaning(names, row.street))
-  County { ..self, rows }.calls()
+  County { ..self, rows: @rows.filter(row => @has_current_name(row)) }.calls()
+}
+
+fn County.has_current_name(self, row: Row) -> Bool {
+  @street(row.town, row.street).1 == meaning(names, row.street)
+}
+
+// Putting one of these rows in the other's place would change no call, with or without the aliases.
+pub fn County.are_alike(self, a: Row, b: Row) -> Bool {
+  County { ..self, rows: [a] }.calls() == County { ..self, rows: [b] }.calls()
+    and @has_current_name(a) == @has_current_name(b)
 }
 
 pub fn County.centers_for(self, calls: Calls, home: Home) -> List<Int> {
@@ -171,12 +180,16 @@ pub fn County.excuse(self, home: Home) -> Text? {
   if is_disputed { "more than one center" } else { none }
 }
 
+pub fn row_in(step: [Text]) -> Row {
+  [_, _, _, street, town, low, high, side, center] = step else panic("a step has 9 cells")
+  Row { street, town, low: number_in(low), high: number_in(high), side, center }
+}
+
 // Does what a person would with these rows of `--csv edits`.
 pub fn County.following(self, steps: [List<Text>]) -> County {
   var gone = Set<Int>(), added = List<Row>()
   for step in steps {
-    [_, action, line, street, town, low, high, side, center] = step else panic("a step has 9 cells")
-    row = Row { street, town, low: number_in(low), high: number_in(high), side, center }
+    (action, line, row) = (step[1], step[2], row_in(step))
     if action == "add" {
       added.push(row)
       continue
@@ -184,9 +197,9 @@ pub fn County.following(self, steps: [List<Text>]) -> County {
 
     at = number_in(line) - 2
     named = @rows[at]
-    expect (row.street, row.town, center_of(center))
+    expect (row.street, row.town, center_of(row.center))
       == (named.street, named.town, center_of(named.center))
-    expect meaning(sides, side) == meaning(sides, named.side)
+    expect meaning(sides, row.side) == meaning(sides, named.side)
     expect (row.low, row.high) == (named.low, named.high)
     if action != "keep" { expect action == "remove" and gone.add(at) }
   }

@@ -1,7 +1,7 @@
 // These tests apply the edits, and look at where calls would then go. They work that out for
 // themselves, without the program's own idea of what a range covers.
 import random
-import ./routing { Side }
+import ./routing { Origin, Side }
 import ./samples { address, range }
 
 const last_number = 24
@@ -67,6 +67,18 @@ fn expect_no_harm(before: [Range], after: [Range], addresses: [Address]) {
   }
 }
 
+// Returns all that a row does for a call.
+fn effect_of(row: Range) -> (List<List<Text>>, Bool) {
+  centers = List.filled_by(last_number + 1, number => centers_for([row], row.street, number))
+  (centers, row.origin.has_former_name)
+}
+
+fn expect_nothing_added_back(proposal: Edit) {
+  steps = proposal.steps()
+  removed = steps.filter(step => step.0 == :remove).map(step => effect_of(step.1))
+  expect not steps.any(step => step.0 == :add and removed.has(effect_of(step.1)))
+}
+
 fn expect_sound_draft(ranges: [Range], addresses: [Address], choice: u64) {
   draft = draft_for(ranges, addresses)
   all_applied = applied(ranges, draft.edits)
@@ -76,6 +88,8 @@ fn expect_sound_draft(ranges: [Range], addresses: [Address], choice: u64) {
   for after in each_applied + [all_applied, some_applied] {
     expect_no_harm(ranges, after, addresses)
   }
+
+  for proposal in draft.edits { expect_nothing_added_back(proposal) }
 
   var useful = Set<Int>()
   for at, home in addresses {
@@ -122,11 +136,13 @@ test "and likewise in towns with gaps and boundaries" {
   var rng = random.new(1)
   for town in 0..3000 {
     var ranges = List<Range>(), addresses = List<Address>()
-    for _ in 0..rng.below(9) {
+    for line in 2..2 + rng.below(9) {
       low = rng.below(last_number)
       high = min(low + rng.below(10), last_number)
       side = Side.all[rng.below(3)]
-      ranges.push(range(side, low, high, Center.all[rng.below(3)].name, rng.below(2)))
+      row = range(side, low, high, Center.all[rng.below(3)].name, rng.below(2))
+      origin = Origin { ..row.origin, line, has_former_name: rng.below(4) == 0 }
+      ranges.push(Range { ..row, origin })
     }
 
     var center = Center.a

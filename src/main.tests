@@ -2,7 +2,7 @@
 import csv
 import random
 import server/scenarios { CommandResult, run_command, write_file }
-import ./counties { County, center_of, number_in }
+import ./counties { County, center_of, number_in, row_in }
 import ./extra_columns { Sheet }
 
 fn with_files(ranges: Str, addresses: Str, scene: fn()) {
@@ -339,6 +339,15 @@ fn expect_safe_choice(county: County, listed: [List<Text>], accepted: [List<Text
   }
 }
 
+// An edit has the table's rows by line and then the added ones, and adds back none that it removes.
+fn expect_tidy_steps(county: County, steps: [List<Text>]) {
+  expect steps
+    == steps.sorted_by(step => if step[1] == "add" { Int.max_value() } else { number_in(step[2]) })
+  for gone in steps.filter(step => step[1] == "remove") {
+    expect not steps.any(step => step[1] == "add" and county.are_alike(row_in(gone), row_in(step)))
+  }
+}
+
 fn expect_sound_output(county: County, edit rng: random.Rng) {
   listed = rows_for(county, "addresses")
   steps = rows_for(county, "edits")
@@ -347,7 +356,11 @@ fn expect_sound_output(county: County, edit rng: random.Rng) {
   expect_same_report(county, listed, steps)
 
   proposals = steps.group_by(step => step[0]).values()
-  for proposal in proposals { expect_safe_choice(county, listed, proposal) }
+  for proposal in proposals {
+    expect_tidy_steps(county, proposal)
+    expect_safe_choice(county, listed, proposal)
+  }
+
   expect_safe_choice(county, listed, proposals.filter(_ => rng.below(2) == 0).flat_map(own => own))
   expect_safe_choice(county, listed, steps)
 
