@@ -16,6 +16,9 @@
 - **Should a drafted range always have the street's current name?** Today, numbers that were only
   under a former name can stay under it, and an extension or a new range can take that name too. The
   call system won't find those by the current name.
+- **Has a row for both sides come out the same if it's added back as an odd range and an even one?**
+  Taken as no, so it's removed and its halves are added. That can happen where it overlaps a row for
+  one side.
 - **Is N West St the same as North West St?** Taken as no, as E St isn't East St, so it takes an alias.
   Without one, its addresses are reported as on an unknown street.
 
@@ -62,4 +65,7 @@
 - A drafted range spells its street as the row that it came from does. One that joins rows under a
   former name and the current one has the current one. All of a street's new ranges are in one edit,
   and each is for one side.
+- A row comes out the same, and is a `keep` step, if a drafted range has just its house numbers and
+  its center, however either is written. But a former name is never the same as the current one. An
+  edit lists the table's rows by line, and then the added ones.
 - In CSV output, a cell that a spreadsheet would run as a formula gets a ' in front.

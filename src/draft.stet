@@ -61,6 +61,16 @@ spec fn own_their_numbers(groups: [List<Range>], redrawn: [Range], owners: [Int]
   }
 }
 
+// Returns the table's own row in place of a redrawn range that comes out the same, so that the edit
+// keeps that row. Redrawing may have tidied its ends, or given it a rival's line and spelling.
+fn as_in_table(redrawn: Range, group: [Range]) -> Range {
+  group.first_where(row => {
+    row.has_same_numbers(redrawn)
+      and row.center == redrawn.center
+      and row.origin.has_former_name == redrawn.origin.has_former_name
+  }) else redrawn
+}
+
 // Returns an edit for each group of ranges that changes, and one more for any new ranges. No range
 // is in two of them.
 fn street_edits(street: StreetId, ranges: [Range], wanted: [Point]) -> List<Edit> {
@@ -98,7 +108,7 @@ fn street_edits(street: StreetId, ranges: [Range], wanted: [Point]) -> List<Edit
 
   var proposals = List<Edit>()
   for owner, removed in groups {
-    added = replacements[owner]
+    added = replacements[owner].map(range => as_in_table(range, removed))
     if added != removed { proposals.push(Edit { street, removed, added }) }
   }
 

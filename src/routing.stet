@@ -74,6 +74,25 @@ pub fn Range.part(self, low: Int, high: Int, side: Side) -> Range? {
   if first > last { none } else { Range { ..self, side: shared_side, low: first, high: last } }
 }
 
+fn Range.first_number(self) -> Int {
+  if @side.has(@low) { @low } else { @low + 1 }
+}
+
+fn Range.last_number(self) -> Int {
+  if @side.has(@high) { @high } else { @high - 1 }
+}
+
+// The two may be written differently, as odd 0-10 and odd 1-9 are.
+pub fn Range.has_same_numbers(self, other: Range) -> Bool {
+  claim if result {
+    every number: Int { @has(number) == other.has(number) }
+  }
+
+  @first_number() == other.first_number()
+    and @last_number() == other.last_number()
+    and (@side == other.side or @first_number() == @last_number())
+}
+
 pub spec fn has_number(ranges: [Range], number: Int) -> Bool {
   any range in ranges { range.has(number) }
 }
