@@ -1,15 +1,6 @@
 # Notes
 
 ## Open questions about the spec
-- **Is an address "claimed twice" when both ranges name the same center?** Taken as yes, since the
-  table is still at fault. If that center is the county's, edits treat the address as already right.
-- **What should happen to house numbers that the county doesn't list?** Taken as: guess as little as
-  possible. A split moves only the stretch from the first wrong address to the last, even if that
-  leaves a short stub of the old range, because the stub may serve homes that the list lacks.
-- **What if the county gives one house number two centers,** as for 12A and 12B? No range can suit
-  both, so edits leave that number's centers alone, and the report leaves it for a person.
-- **What if no split or extension can reach an uncovered address?** A new range is drafted, but only
-  on a street that the table already has. An unknown street may only lack an alias.
 - **What if a file has something else under a heading that another file uses,** such as `side` or
   `current` in the county's list? `--ignore` refuses all nine of the program's headings, whichever
   files are given, so that heading has to be changed. Should it pass where the column isn't used?
@@ -19,8 +10,6 @@
 - **Has a row for both sides come out the same if it's added back as an odd range and an even one?**
   Taken as no, so it's removed and its halves are added. That can happen where it overlaps a row for
   one side.
-- **Is N West St the same as North West St?** Taken as no, as E St isn't East St, so it takes an alias.
-  Without one, its addresses are reported as on an unknown street.
 
 ## Rules that must always hold
 1. Every county address is counted once: as agreeing, uncovered, claimed twice or misrouted.
@@ -38,6 +27,8 @@
 ## Other rules
 - Each row of the county's list counts as an address, even if it repeats another. A row of blank
   cells isn't one.
+- An address is claimed twice even if both ranges name the same center. If that center is the county's,
+  edits treat the address as already right.
 - A heading or a cell that's used can't have a line break, since a stray quote could hide whole rows
   in it. Any other cell can, unless its row's cells hold enough commas to make up another row.
 - A cell that has only spaces is empty. `column 4` in `--ignore` doesn't cover a fourth column that can
@@ -46,18 +37,25 @@
   UTF-8, only the first such line is.
 - A range includes both of its ends, which needn't be on its side. `side` may be just O, E or B.
 - A house number has at most 18 digits. One like 12-14 is refused, since it could mean several things.
+  11S and 11-S are units, and count as 11.
 - Centers' names match regardless of case and spacing, and are shown as they were first written.
   Towns match regardless of case. Neither is abbreviated, and a blank town is a town of its own.
 - In a street's name, punctuation counts as a space, except for an apostrophe or the dot between two
   initials. So N.E. Main St is NE Main St, but N. E. Main St isn't. Accents count.
 - Where a name has only directions and a street type, a single letter is taken as the street's own
-  name. So E St isn't East St, and Avenue N isn't Avenue North.
+  name. So E St isn't East St, Avenue N isn't Avenue North, and N West St isn't North West St.
 - An alias renames one whole name, in both files: one for Mill Rd says nothing about N Mill Rd.
   A town's own comes before one for every town. A name with two current names is refused. An alias
   from a name to itself, in any spelling, is ignored if it has no town. With a town, it counts as that
   name's current name there, and needs the other files to have towns.
 - Every line that's in a chain of aliases is named, with a line that it's chained to. Two aliases for
   every town are a chain even if each town in the files overrides one of them.
+- A split moves only the stretch from the first wrong address to the last, even if that leaves a short
+  stub of the old range, because the stub may serve homes that the list lacks.
+- If the county gives one house number two centers, as for 12A and 12B, edits leave that number's
+  centers alone, and the report leaves it for a person.
+- If no split or extension can reach an uncovered address, a new range is drafted, but only on a street
+  that the table already has. An unknown street may only lack an alias, so it's left for a person.
 - An extension takes only numbers that no range has, and never passes over another center's address.
   The closer of the center's ranges is extended, however far away it is.
 - Ranges that claim the same address are redrawn in one edit. Overlaps are only reported where the

@@ -74,6 +74,7 @@ test "a direction that's added, changed or moved makes another street" {
 test "a lettered street isn't a direction" {
   expect not is_same("E St", "East St")
   expect not is_same("Avenue N", "Avenue North")
+  expect not is_same("N West St", "North West St")
   expect not is_same("E St Ext", "East St Ext")
   expect not is_same("E St NW", "East St NW")
   expect is_same("E St NW", "E Street Northwest")
