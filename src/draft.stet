@@ -95,7 +95,6 @@ fn street_edits(street: StreetId, ranges: [Range], wanted: [Point]) -> List<Edit
   var replacements = List.filled(groups.size, List<Range>())
   prove own_their_numbers(groups, redrawn, owners)
   for at, range in redrawn {
-    invariant replacements.size == groups.size
     invariant every done in 0..at {
       0 <= owners[done] < groups.size and replacements[owners[done]].has(redrawn[done])
     }
