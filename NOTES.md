@@ -1,15 +1,12 @@
 # Notes
 
 ## Open questions about the spec
-- **What if a file has something else under a heading that another file uses,** such as `side` or
-  `current` in the county's list? `--ignore` refuses all nine of the program's headings, whichever
-  files are given, so that heading has to be changed. Should it pass where the column isn't used?
-- **Should a drafted range always have the street's current name?** Today, numbers that were only
-  under a former name can stay under it, and an extension or a new range can take that name too. The
-  call system won't find those by the current name.
-- **Has a row for both sides come out the same if it's added back as an odd range and an even one?**
-  Taken as no, so it's removed and its halves are added. That can happen where it overlaps a row for
-  one side.
+- **What if the new table is one that the program would refuse to check?** That can happen if the edits
+  leave a listed column with only directions, as when a Y/N column loses its last Y, or copy a note of
+  several lines into a row with many commas. Checking it couldn't give the counts, so `--apply` is
+  refused too, and says why. Should the table be printed with a warning instead?
+- **May an edit that I haven't accepted have a row that can't be read,** such as one whose `low` isn't
+  a number? Taken as no, by rule 6. Its rows needn't match the draft, and can be deleted.
 
 ## Rules that must always hold
 1. Every county address is counted once: as agreeing, uncovered, claimed twice or misrouted.
@@ -23,6 +20,10 @@
 7. I get no report while a column with anything in it is neither used nor listed by me.
 8. No choice of edits leaves a house number only under a former name, if the table had it under the
    current one.
+9. The new table differs from the old only by whole edits that I accepted, exactly as I reviewed them.
+10. No cell of an unused column is copied to a row with another center.
+11. Checking the printed table gives the counts that came with it, and every address that was right
+    still goes to its center.
 
 ## Other rules
 - Each row of the county's list counts as an address, even if it repeats another. A row of blank
@@ -32,7 +33,7 @@
 - A heading or a cell that's used can't have a line break, since a stray quote could hide whole rows
   in it. Any other cell can, unless its row's cells hold enough commas to make up another row.
 - A cell that has only spaces is empty. `column 4` in `--ignore` doesn't cover a fourth column that can
-  be listed by its heading.
+  be listed by its heading. Listing a heading changes nothing in a file that uses it.
 - Every bad row of the first bad file is named, up to one that isn't valid CSV. If the file isn't
   UTF-8, only the first such line is.
 - A range includes both of its ends, which needn't be on its side. `side` may be just O, E or B.
@@ -63,7 +64,22 @@
 - A drafted range spells its street as the row that it came from does. One that joins rows under a
   former name and the current one has the current one. All of a street's new ranges are in one edit,
   and each is for one side.
+- Numbers that were only under a former name can stay under it, and an extension or a new range can
+  take that name too.
 - A row comes out the same, and is a `keep` step, if a drafted range has just its house numbers and
   its center, however either is written. But a former name is never the same as the current one. An
   edit lists the table's rows by line, and then the added ones.
-- In CSV output, a cell that a spreadsheet would run as a formula gets a ' in front.
+- A row for both sides hasn't come out the same if it's redrawn as an odd range and an even one. It's
+  removed, and its halves are added.
+- In `--csv` output, a cell that a spreadsheet would run as a formula gets a ' in front. A review may
+  have that ' or not, and the new table never gets one.
+- A review's street, town and center have to be spelled just as they're drafted, apart from outer
+  spaces. Its numbers, sides and actions go by what they mean, so 007 is 7 and O is odd.
+- In the new table, an edit's added rows go where its first removed row was, and a kept row doesn't
+  count as removed. Edits that remove nothing go at the very end, even after blank lines. Both are in
+  their drafted order, whatever the review's is.
+- An added row has the table's columns, ends as its heading does, and has quotes only where CSV needs
+  them. Its side is O, E or B if the first row that isn't blank has one letter there.
+- Unused cells are the same only if their text is, spaces and case included. If they're all empty, the
+  added row's is a copy, and isn't named as left blank. Nor is one in a column that's empty throughout
+  the old table.
