@@ -9,7 +9,7 @@ import unicode
 import ./sheet { BadRow, Layout, Row }
 import ./street_names { StreetName }
 
-pub const columns: List<Text> = ["former", "current"]
+const columns: List<Text> = ["former", "current"]
 
 data Renaming { town: Text, former: StreetName, current: StreetName, line: Size }
 

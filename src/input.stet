@@ -5,7 +5,7 @@ import ./sheet { BadRow, Layout, Row }
 import ./street_names
 
 pub const range_columns: List<Text> = ["street", "low", "high", "side", "center"]
-pub const address_columns: List<Text> = ["number", "street", "center"]
+const address_columns: List<Text> = ["number", "street", "center"]
 
 table side_of(word: Str) -> Side? {
   "odd" or "o"  => :odd

@@ -36,23 +36,15 @@ fn load<T: Owned>(file: cli.File, parse: fn(Str) -> (T, Layout) fails Unreadable
   }
 }
 
-fn ignored_columns(list: Str) -> List<Text> {
-  names = list.split(',').map(name => unicode.name_key(name))
-  used = input.range_columns + input.address_columns + aliases.columns
-  messages = names.filter(name => sheet.is_used(name, used)).map(name => {
-    "--ignore can't list {name}, which the program uses. "
-      + "If a file has something else under that heading, change the heading"
-  })
-
-  if not messages.is_empty() { fail Refusal { messages } }
-  names
+fn Options.ignored(self) -> List<Text> {
+  (@ignore else "").split(',').map(name => unicode.name_key(name))
 }
 
 fn compare(options: Options) -> Comparison {
   // A run never passes without having tested an address.
   claim if succeeds { not result.verdicts.is_empty() }
 
-  ignored = ignored_columns(options.ignore else "")
+  ignored = options.ignored()
   renamings = if options.aliases is some(file) {
     load(file, text => aliases.read(text, ignored)).0
   } else {

@@ -99,13 +99,22 @@ test "every unused column is named, however many there are" with scenarios {
   })
 }
 
-test "a column that the program uses can't be listed" with scenarios {
+test "listing a heading changes nothing in a file that uses it" with scenarios {
   name = each("street", "low", "high", "side", "center", "number", "former", "current", "town")
-  with_files(mill_ranges, mill_addresses, () => {
-    expect run_command("r a --ignore 'zip, {name.upper_ascii()}'") == refusal(
-      "--ignore can't list {name}, which the program uses. "
-        + "If a file has something else under that heading, change the heading"
-    )
+  ranges = "street,town,low,high,side,center\nMill Rd,Ash,1,9,odd,A\n"
+  with_files(ranges, "number,street,town,center\n1,Elm Rd,Ash,A\n1,Elm Rd,Fir,A\n", () => {
+    write_file("n", "former,current\nMill Rd,Elm Rd\n")
+    plain = run_command("r a --aliases n")
+    expect plain.exit_code == 1
+    expect run_command("r a --aliases n --ignore 'zip, {name.upper_ascii()}'") == plain
+  })
+}
+
+test "a heading that only another file uses is passed over if it's listed" with scenarios {
+  name = each("side", "low", "current")
+  with_files(mill_ranges, "number,street,center,{name}\n101,Mill Rd,North,left\n", () => {
+    expect run_command("r a") == refusal(unlisted("a", name))
+    expect run_command("r a --ignore {name}") == CommandResult { stdout: all_agreeing(1) }
   })
 }
 
