@@ -181,7 +181,7 @@ pub fn County.excuse(self, home: Home) -> Text? {
 }
 
 pub fn row_in(step: [Text]) -> Row {
-  [_, _, _, street, town, low, high, side, center] = step else panic("a step has 9 cells")
+  [_, _, _, street, town, low, high, side, center, _] = step else panic("a step has 10 cells")
   Row { street, town, low: number_in(low), high: number_in(high), side, center }
 }
 

@@ -20,9 +20,11 @@ fn write_addresses(edit out: csv.Writer, comparison: Comparison) {
   }
 }
 
-// The columns after the first three are the routing table's.
+// The columns from street to center are the routing table's. The last is for the reviewer.
 fn write_edits(edit out: csv.Writer, comparison: Comparison) {
-  out.write_row(["edit", "action", "line", "street", "town", "low", "high", "side", "center"])
+  out.write_row([
+    "edit", "action", "line", "street", "town", "low", "high", "side", "center", "accept",
+  ])
   for position, proposal in comparison.draft.edits {
     for (action, range) in proposal.steps() {
       out.write_row([
@@ -35,6 +37,7 @@ fn write_edits(edit out: csv.Writer, comparison: Comparison) {
         "{range.high}",
         range.side.name,
         range.center,
+        "",
       ])
     }
   }

@@ -268,11 +268,11 @@ test "the addresses and the edits can be listed as CSV" with scenarios {
     """
 
   changes = """
-    edit,action,line,street,town,low,high,side,center
-    1,remove,2,MILL RD,,101,399,odd,North
-    1,remove,3,MILL RD,,391,499,odd,South
-    1,add,,MILL RD,,101,199,odd,North
-    1,add,,MILL RD,,201,501,odd,South
+    edit,action,line,street,town,low,high,side,center,accept
+    1,remove,2,MILL RD,,101,399,odd,North,
+    1,remove,3,MILL RD,,391,499,odd,South,
+    1,add,,MILL RD,,101,199,odd,North,
+    1,add,,MILL RD,,201,501,odd,South,
 
     """
 
@@ -506,28 +506,29 @@ test "an edit keeps a street's current name, whichever row comes first" with sce
   (farm, orchard) = ("COUNTY FARM RD,1,99,both,North", "ORCHARD LN,1,99,both,North")
   with_files("", "", () => {
     expect steps_for([farm, orchard], ["5,Orchard Lane,North"])
-      == ["1,remove,2,COUNTY FARM RD,,1,99,both,North", "1,keep,3,ORCHARD LN,,1,99,both,North"]
+      == ["1,remove,2,COUNTY FARM RD,,1,99,both,North,", "1,keep,3,ORCHARD LN,,1,99,both,North,"]
     expect steps_for([orchard, farm], ["5,Orchard Lane,North"])
-      == ["1,keep,2,ORCHARD LN,,1,99,both,North", "1,remove,3,COUNTY FARM RD,,1,99,both,North"]
+      == ["1,keep,2,ORCHARD LN,,1,99,both,North,", "1,remove,3,COUNTY FARM RD,,1,99,both,North,"]
   })
 }
 
 test "and whichever center wins" with scenarios {
   ranges = ["COUNTY FARM RD,1,99,both,North", "ORCHARD LN,90,199,both,Harbor"]
   removals: List<Text> = [
-    "1,remove,2,COUNTY FARM RD,,1,99,both,North",
-    "1,remove,3,ORCHARD LN,,90,199,both,Harbor",
+    "1,remove,2,COUNTY FARM RD,,1,99,both,North,",
+    "1,remove,3,ORCHARD LN,,90,199,both,Harbor,",
   ]
   with_files("", "", () => {
     expect steps_for(ranges, ["95,Orchard Lane,North"])
-      == removals + ["1,add,,ORCHARD LN,,1,99,both,North", "1,add,,ORCHARD LN,,100,199,both,Harbor"]
+      == removals
+        + ["1,add,,ORCHARD LN,,1,99,both,North,", "1,add,,ORCHARD LN,,100,199,both,Harbor,"]
     expect steps_for(ranges, ["95,Orchard Lane,Bay"])
       == removals + [
-        "1,add,,COUNTY FARM RD,,1,94,both,North",
-        "1,add,,ORCHARD LN,,90,94,both,Harbor",
-        "1,add,,ORCHARD LN,,95,95,both,Bay",
-        "1,add,,ORCHARD LN,,96,199,both,Harbor",
-        "1,add,,COUNTY FARM RD,,96,99,both,North",
+        "1,add,,COUNTY FARM RD,,1,94,both,North,",
+        "1,add,,ORCHARD LN,,90,94,both,Harbor,",
+        "1,add,,ORCHARD LN,,95,95,both,Bay,",
+        "1,add,,ORCHARD LN,,96,199,both,Harbor,",
+        "1,add,,COUNTY FARM RD,,96,99,both,North,",
       ]
   })
 }
@@ -561,11 +562,11 @@ test "a row that comes out the same is kept, as it was written" with scenarios {
 
   with_files("", "", () => {
     expect steps_for(ranges, ["5,Orchard Lane,North", "110,North Main Street,Harbor"]) == [
-      "1,remove,2,COUNTY FARM RD,,1,99,both,North",
-      "1,keep,3,ORCHARD LN,,1,99,both,North",
-      "2,remove,4,N MAIN ST,,1,120,both,North",
-      "2,keep,5,{street},,100,299,both,Harbor",
-      "2,add,,N MAIN ST,,1,99,both,North",
+      "1,remove,2,COUNTY FARM RD,,1,99,both,North,",
+      "1,keep,3,ORCHARD LN,,1,99,both,North,",
+      "2,remove,4,N MAIN ST,,1,120,both,North,",
+      "2,keep,5,{street},,100,299,both,Harbor,",
+      "2,add,,N MAIN ST,,1,99,both,North,",
     ]
   })
 }
@@ -574,9 +575,9 @@ test "and so is one whose ends aren't on its side" with scenarios {
   ranges = ["MILL RD,0,100,odd,North", "MILL RD,91,199,odd,Harbor"]
   with_files("", "", () => {
     expect steps_for(ranges, ["95,Mill Rd,North"]) == [
-      "1,keep,2,MILL RD,,0,100,odd,North",
-      "1,remove,3,MILL RD,,91,199,odd,Harbor",
-      "1,add,,MILL RD,,101,199,odd,Harbor",
+      "1,keep,2,MILL RD,,0,100,odd,North,",
+      "1,remove,3,MILL RD,,91,199,odd,Harbor,",
+      "1,add,,MILL RD,,101,199,odd,Harbor,",
     ]
   })
 }
