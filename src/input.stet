@@ -48,8 +48,12 @@ fn read_street(row: Row, edit directory: Directory) -> StreetId {
   directory.street_id(row.town(), row.cell("street")) else fail row.bad_cell("street", "a name")
 }
 
-fn read_end(row: Row, column: Str) -> HouseNumber {
+pub fn read_whole_number(row: Row, column: Str) -> HouseNumber {
   whole_number(row.cell(column)) else fail row.bad_cell(column, "a number of up to 18 digits")
+}
+
+pub fn read_side(row: Row) -> Side {
+  side_of(row.cell("side").lower_ascii()) else fail row.bad_cell("side", "odd, even or both")
 }
 
 pub spec fn knows_its_name(origin: Origin, directory: Directory) -> Bool {
@@ -69,13 +73,13 @@ fn read_range(row: Row, edit directory: Directory) -> Range {
   claim if succeeds { knows_its_name(result.origin, directory) }
 
   street = read_street(row, edit directory)
-  low = read_end(row, "low")
-  high = read_end(row, "high")
+  low = read_whole_number(row, "low")
+  high = read_whole_number(row, "high")
   if low > high {
     fail BadRow { message: "low is {low}, which is above high, {high}" }
   }
 
-  side = side_of(row.cell("side").lower_ascii()) else fail row.bad_cell("side", "odd, even or both")
+  side = read_side(row)
   center = directory.center(row.cell("center"))
   has_former_name = directory.aliases.is_former_name(row.town(), row.cell("street"))
   origin = Origin {

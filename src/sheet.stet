@@ -39,9 +39,14 @@ pub fn Row.line(self) -> Size { @reader.line() }
 
 pub fn Row.town(self) -> Str { unicode.trim(@reader.get("town") else "") }
 
-// Returns a cell that has to be filled in, from one of the columns that `each_row` was given.
+// Returns the cell in one of the columns that `each_row` was given.
+pub fn Row.cell_or_blank(self, column: Str) -> Str {
+  unicode.trim(@reader.get(column) else panic("the headings were checked"))
+}
+
+// Returns a cell that has to be filled in.
 pub fn Row.cell(self, column: Str) -> Str {
-  text = unicode.trim(@reader.get(column) else panic("the headings were checked"))
+  text = @cell_or_blank(column)
   if text.is_empty() { fail BadRow { message: "{column} is blank" } }
   text
 }

@@ -1,0 +1,121 @@
+// Reads the list of edits as a person has marked it, and finds the drafted edits that they accept.
+import csv
+import ./edits { Action, Edit }
+import ./input
+import ./routing { Range, Side }
+import ./sheet { BadRow, Mistake, Row, Unreadable }
+
+const columns: List<Text> = [
+  "edit", "action", "line", "street", "low", "high", "side", "center", "accept",
+]
+
+// All that a person sees of one step. Names are compared as they're spelled, because an added row
+// is printed with the draft's spelling.
+pub data Step {
+  action: Action,
+  line: Int?,
+  street: Text,
+  town: Text,
+  low: Int,
+  high: Int,
+  side: Side,
+  center: Text,
+}
+
+// The key has every field, so the order that the steps came in makes no difference.
+fn in_order(steps: [Step]) -> List<Step> {
+  steps.sorted_by(it => {
+    names = (it.street[..], it.town[..], it.center[..])
+    (Int(it.action), it.line else -1, it.low, it.high, Int(it.side), names)
+  })
+}
+
+// All of the review's rows that have one edit number. `line` is the first one's.
+pub data MarkedEdit { number: Int, line: Size, steps: List<Step> = [], answer: Answer = :blank }
+
+pub type Answer = yes | no | blank
+
+table answer_of(word: Str) -> Answer? {
+  "yes" or "y" => :yes
+  "no" or "n"  => :no
+  ""           => :blank
+  else         => none
+}
+
+fn read_step(row: Row) -> Step {
+  action = Action.from_name(row.cell("action").lower_ascii())
+    else fail row.bad_cell("action", "keep, remove or add")
+  has_line = not row.cell_or_blank("line").is_empty()
+  Step {
+    action,
+    line: if has_line { input.read_whole_number(row, "line") } else { none },
+    street: csv.unescape_formula(row.cell("street")),
+    town: csv.unescape_formula(row.town()),
+    low: input.read_whole_number(row, "low"),
+    high: input.read_whole_number(row, "high"),
+    side: input.read_side(row),
+    center: csv.unescape_formula(row.cell("center")),
+  }
+}
+
+fn MarkedEdit.add_row(edit self, row: Row) {
+  @steps.push(read_step(row))
+  answer = answer_of(row.cell_or_blank("accept").lower_ascii())
+    else fail row.bad_cell("accept", "yes, no or blank")
+  if answer == :blank { return }
+  if @answer != :blank and @answer != answer {
+    fail BadRow { message: "edit {@number} has both yes and no" }
+  }
+
+  @answer = answer
+}
+
+// Returns the edits that are marked yes.
+pub fn read_accepted(text: Str, ignored: [Text] = []) -> List<MarkedEdit> {
+  var marked = Map<Int, MarkedEdit>()
+  _ = sheet.each_row(text, columns, ignored, row => {
+    number = input.read_whole_number(row, "edit")
+    marked.get_or_insert(number, MarkedEdit { number, line: row.line() }).add_row(row)
+  })
+
+  marked.values().filter(it => it.answer == :yes)
+}
+
+fn step_of(action: Action, range: Range) -> Step {
+  Step {
+    action,
+    line: if action == :add { none } else { range.origin.line },
+    street: range.origin.street,
+    town: range.origin.town,
+    low: range.low,
+    high: range.high,
+    side: range.side,
+    center: range.center,
+  }
+}
+
+fn sorted_steps(proposal: Edit) -> List<Step> {
+  in_order(proposal.steps().map(((action, range)) => step_of(action, range)))
+}
+
+// Returns the drafted edits that have the accepted ones' steps, in their drafted order.
+pub fn find_drafted(accepted: [MarkedEdit], drafted: [Edit]) -> List<Edit> {
+  known = Set.of(drafted.map(proposal => sorted_steps(proposal)))
+  var numbers = Map<List<Step>, Int>(), mistakes = List<Mistake>()
+  for marked in accepted {
+    steps = in_order(marked.steps)
+    if not known.has(steps) {
+      message = "edit {marked.number} isn't one that's drafted now. "
+        + "Its rows or the other files have changed, so list the edits again"
+      mistakes.push(Mistake { line: marked.line, message })
+    } else if numbers.get(steps) is some(earlier) {
+      message = "edit {marked.number} is the same as edit {earlier}, and both are accepted"
+      mistakes.push(Mistake { line: marked.line, message })
+    } else {
+      numbers[steps] = marked.number
+    }
+  }
+
+  if not mistakes.is_empty() { fail Unreadable { mistakes } }
+  drafted.filter(proposal => numbers.has(sorted_steps(proposal)))
+}
