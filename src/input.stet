@@ -4,7 +4,7 @@ import ./routing { Address, HouseNumber, Origin, Range, Side, StreetId }
 import ./sheet { BadRow, Layout, Row }
 import ./street_names
 
-pub const range_columns: List<Text> = ["street", "low", "high", "side", "center"]
+const range_columns: List<Text> = ["street", "low", "high", "side", "center"]
 const address_columns: List<Text> = ["number", "street", "center"]
 
 table side_of(word: Str) -> Side? {

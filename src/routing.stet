@@ -74,6 +74,11 @@ pub fn Range.part(self, low: Int, high: Int, side: Side) -> Range? {
   if first > last { none } else { Range { ..self, side: shared_side, low: first, high: last } }
 }
 
+// The two have a house number in common, if they're on one street.
+pub fn Range.overlaps(self, other: Range) -> Bool {
+  @part(other.low, other.high, other.side) is not none
+}
+
 fn Range.first_number(self) -> Int {
   if @side.has(@low) { @low } else { @low + 1 }
 }

@@ -1,0 +1,89 @@
+// Fills in the cells of a row that an edit adds, in the table's own columns and style.
+import unicode
+import ./routing { Range }
+import ./table_file { NewRow, TableFile }
+
+// A column that the program has no use for. It may hold a center's own routing code.
+type UnusedColumn {
+  is_empty: Bool,
+  // For each center, the text that all of its rows have, or none if they differ.
+  by_center: Map<Text, Text?>,
+}
+
+type Column = street | town | low | high | side | center | unused(UnusedColumn)
+
+table used_column(name: Str) -> Column? {
+  "street" => :street
+  "town"   => :town
+  "low"    => :low
+  "high"   => :high
+  "side"   => :side
+  "center" => :center
+  else     => none
+}
+
+pub type RowMaker { file: read TableFile, columns: List<Column>, has_letter_sides: Bool }
+
+// Returns none if the rows' cells differ, or there are no rows.
+fn common_cell(file: TableFile, column: Int, rows: [Range]) -> Text? {
+  first = file.cell((try rows.first()).origin.line, column)
+  if rows.all(row => file.cell(row.origin.line, column) == first) { first } else { none }
+}
+
+fn UnusedColumn.new(file: TableFile, column: Int, centers: Map<Text, List<Range>>) -> UnusedColumn {
+  var by_center = Map<Text, Text?>()
+  for center, rows in centers { by_center[center] = common_cell(file, column, rows) }
+
+  is_empty =
+    centers.all((_, rows) => rows.all(row => file.cell(row.origin.line, column).is_blank()))
+  UnusedColumn { is_empty, by_center }
+}
+
+// `ranges` are the ones that were read from `file`.
+pub fn RowMaker.new(file: TableFile, ranges: [Range]) -> RowMaker {
+  centers = ranges.group_by(range => range.center)
+  var columns = List<Column>(), has_letter_sides = false
+  for at, heading in file.headings {
+    column: Column =
+      used_column(unicode.name_key(heading)) else :unused(UnusedColumn(file, at, centers))
+    if column is :side and ranges.first() is some(first) {
+      has_letter_sides = unicode.trim(file.cell(first.origin.line, at)).size == 1
+    }
+
+    columns.push(column)
+  }
+
+  RowMaker { file, columns, has_letter_sides }
+}
+
+fn RowMaker.copied_cell(
+  self,
+  at: Int,
+  column: UnusedColumn,
+  added: Range,
+  removed: [Range],
+) -> Text? {
+  sources = removed.filter(row => row.center == added.center and row.overlaps(added))
+  cell = if sources.is_empty() {
+    column.by_center.get(added.center) else none
+  } else {
+    common_cell(@file, at, sources)
+  }
+
+  // There's nothing for a person to fill in a column that no row has filled.
+  if cell is none and column.is_empty { "" } else { cell }
+}
+
+// `removed` has the rows that the same edit removes, and not those that it keeps.
+pub fn RowMaker.row(self, added: Range, removed: [Range]) -> NewRow {
+  side = added.side.name
+  List.filled_by(@columns.size, at => match @columns[at] {
+    :street => added.origin.street
+    :town => added.origin.town
+    :low => "{added.low}"
+    :high => "{added.high}"
+    :side => if @has_letter_sides { side[..1].upper_ascii() } else { side }
+    :center => added.center
+    :unused(column) => @copied_cell(at, column, added, removed)
+  })
+}
