@@ -33,5 +33,3 @@ pub fn Comparison.new(take ranges: List<Range>, take addresses: List<Address>) -
   drafted = Draft(routes, addresses, verdicts)
   Comparison { routes, addresses, verdicts, draft: drafted }
 }
-
-pub fn Comparison.all_agree(self) -> Bool { @verdicts.all(verdict => verdict == :agreeing) }

@@ -53,6 +53,10 @@ pub fn Edit.steps(self) -> List<(Action, Range)> {
   steps
 }
 
+pub fn Edit.rows_to(self, action: Action) -> List<Range> {
+  @steps().filter(step => step.0 == action).map(step => step.1)
+}
+
 // A call from this address goes to the county's center and no other, by one range or by several.
 pub spec fn is_right(ranges: [Range], address: Address) -> Bool {
   claim_count(ranges, address) > 0 and wrong_claim_count(ranges, address) == 0

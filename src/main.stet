@@ -1,4 +1,5 @@
-// The command: reads the files that it's given, and prints the report. It changes no file.
+// The command: reads the files that it's given, and prints the report or the new table. It changes
+// no file.
 import cli
 import io
 import system
@@ -8,8 +9,11 @@ import ./comparison { Comparison }
 import ./directory { Directory }
 import ./export
 import ./input
+import ./new_table { NewTable }
 import ./report
-import ./sheet { Layout, Unreadable }
+import ./review
+import ./routing { Verdict }
+import ./sheet { Unreadable }
 
 // Compares a routing table's street ranges with a county's addresses. Exits with 0 if every address
 // agrees, with 1 if some don't, and with 2 if a file can't be read.
@@ -19,17 +23,22 @@ data Options {
   aliases: cli.File?,    // CSV of street names, with the columns former, current and maybe town
   ignore: Text?,         // headings of unused columns to pass over, with commas between them
   csv: export.Listing?,  // print one of these lists as CSV, in place of the report
-}
+  apply: cli.File?,      // print the table with the edits that this marked list accepts
+} where csv is none or apply is none, "--apply can't be used with --csv"
 
 Options is cli.Cli {
-  ranges as "RANGES", addresses as "ADDRESSES", ignore as "--ignore LIST", csv as "--csv"
+  ranges as "RANGES",
+  addresses as "ADDRESSES",
+  ignore as "--ignore LIST",
+  csv as "--csv",
+  apply as "--apply REVIEW"
 }
 
 data Refusal { messages: List<Text> }
 
 fn print_message(message: Str) { Log.line("rangecheck: {system.unquoted_line(message)}") }
 
-fn load<T: Owned>(file: cli.File, parse: fn(Str) -> (T, Layout) fails Unreadable) -> (T, Layout) {
+fn load<T: Owned>(file: cli.File, parse: fn(Str) -> T fails Unreadable) -> T {
   bytes = io.read(file.path()) catch e { fail Refusal { messages: ["{e.unquoted()}"] } }
   parse(sheet.text_of(bytes)) catch e {
     fail Refusal { messages: e.mistakes.map(it => "{file.path()}, line {it.line}: {it.message}") }
@@ -40,9 +49,12 @@ fn Options.ignored(self) -> List<Text> {
   (@ignore else "").split(',').map(name => unicode.name_key(name))
 }
 
-fn compare(options: Options) -> Comparison {
+// The table's text is kept, so that edits are applied to just what they were drafted from.
+data Run { found: Comparison, table_text: Text, names: Directory }
+
+fn compare(options: Options) -> Run {
   // A run never passes without having tested an address.
-  claim if succeeds { not result.verdicts.is_empty() }
+  claim if succeeds { not result.found.verdicts.is_empty() }
 
   ignored = options.ignored()
   renamings = if options.aliases is some(file) {
@@ -51,9 +63,12 @@ fn compare(options: Options) -> Comparison {
     Aliases()
   }
 
-  var names = Directory(renamings)
-  (ranges, range_layout) =
-    load(options.ranges, text => input.read_ranges(text, edit names, ignored))
+  var names = Directory(renamings), table_text = ""
+  (ranges, range_layout) = load(options.ranges, text => {
+    table_text = text
+    input.read_ranges(text, edit names, ignored)
+  })
+
   (addresses, address_layout) =
     load(options.addresses, text => input.read_addresses(text, edit names, ignored))
   if addresses.is_empty() {
@@ -68,16 +83,15 @@ fn compare(options: Options) -> Comparison {
     fail Refusal { messages: ["an alias names a town, but the other files have no town column"] }
   }
 
-  Comparison(ranges, addresses)
+  Run { found: Comparison(ranges, addresses), table_text, names }
 }
 
-fn main() -> u8 {
-  options = cli.read<Options>("rangecheck", reject_repeats: true) catch e { return cli.report(e) }
-  found = compare(options) catch refusal {
-    for message in refusal.messages { print_message(message) }
-    return 2
-  }
+fn exit_code(verdicts: [Verdict]) -> u8 {
+  if verdicts.all(verdict => verdict == :agreeing) { 0 } else { 1 }
+}
 
+fn print_report(options: Options) -> u8 {
+  found = compare(options).found
   output = if options.csv is some(listing) {
     export.text(found, listing)
   } else {
@@ -88,5 +102,41 @@ fn main() -> u8 {
     return io.report(3, "rangecheck: the report is incomplete: {e}")
   }
 
-  if found.all_agree() { 0 } else { 1 }
+  exit_code(found.verdicts)
+}
+
+fn print_new_table(options: Options, review_file: cli.File) -> u8 {
+  var run = compare(options)
+  ignored = options.ignored()
+  accepted = load(review_file, text => {
+    review.find_drafted(review.read_accepted(text, ignored), run.found.draft.edits)
+  })
+
+  new = NewTable(run.table_text, run.found, accepted, edit run.names, ignored) catch e {
+    opening = "{review_file.path()}: these edits give a table that can't be checked, on its line"
+    fail Refusal { messages: e.mistakes.map(it => "{opening} {it.line}: {it.message}") }
+  }
+
+  // Unlike with_stdout, this leaves the exit code to us if a pipe has closed.
+  io.write_stdout(new.text) catch e {
+    return io.report(3, "rangecheck: the new table is incomplete: {e}")
+  }
+
+  for blank in new.blanks {
+    print_message("new table, line {blank.line}: {blank.heading} is left blank for you to fill")
+  }
+
+  print_message("applied {accepted.size.with_noun("edit", "edits")}")
+  io.print_error(report.summary(new.verdicts).trim_end())
+  exit_code(new.verdicts)
+}
+
+fn main() -> u8 {
+  options = cli.read<Options>("rangecheck", reject_repeats: true) catch e { return cli.report(e) }
+  {
+    if options.apply is some(file) { print_new_table(options, file) } else { print_report(options) }
+  } catch refusal {
+    for message in refusal.messages { print_message(message) }
+    2
+  }
 }

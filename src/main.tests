@@ -541,8 +541,12 @@ test "a county list with no addresses is refused" with scenarios {
 }
 
 test "an option that's given twice is refused, and named" with scenarios {
-  (option, first, second) =
-    each(("--aliases", "m", "n"), ("--csv", "edits", "addresses"), ("--ignore", "zip", "unit"))
+  (option, first, second) = each(
+    ("--aliases", "m", "n"),
+    ("--csv", "edits", "addresses"),
+    ("--ignore", "zip", "unit"),
+    ("--apply", "m", "n"),
+  )
   with_files(mill_ranges, mill_addresses, () => {
     write_file("m", "former,current\nPond Rd,Mill Rd\n")
     write_file("n", "former,current\nElm Rd,Oak Rd\n")

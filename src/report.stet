@@ -6,14 +6,14 @@ import ./draft { Remedy }
 import ./edits { Edit }
 import ./routing { Address, RoutingTable, Verdict }
 
-fn summary(comparison: Comparison) -> Text {
-  counts = routing.tally(comparison.verdicts)
+pub fn summary(verdicts: [Verdict]) -> Text {
+  counts = routing.tally(verdicts)
   rows: List<List<Text>> = [
     [Verdict.agreeing.label, counts.agreeing.with_commas()],
     [Verdict.uncovered.label, counts.uncovered.with_commas()],
     [Verdict.claimed_twice.label, counts.claimed_twice.with_commas()],
     [Verdict.misrouted.label, counts.misrouted.with_commas()],
-    ["total", comparison.addresses.size.with_commas()],
+    ["total", verdicts.size.with_commas()],
   ]
 
   "County addresses\n" + unicode.format_table(rows, [:left, :right])
@@ -98,7 +98,7 @@ fn proposed_edits(comparison: Comparison) -> Text {
 }
 
 pub fn text(comparison: Comparison) -> Text {
-  var out = summary(comparison)
+  var out = summary(comparison.verdicts)
   for verdict in Verdict.all {
     if verdict != :agreeing { out += findings(comparison, verdict) }
   }

@@ -3,6 +3,7 @@
 // csv.with_changes won't do: it ends a new row as the first line ends, even if that's a blank one
 // above the headings, and it leaves off the last line ending if the old text did.
 import csv
+import unicode
 
 // `start` and `end` are offsets in the text, and take in the row's line ending.
 data WrittenRow { start: Size, end: Size, cells: List<Text> }
@@ -39,10 +40,15 @@ pub fn TableFile.new(text: Str) -> TableFile {
 
 pub fn TableFile.cell(self, line: Size, column: Int) -> Str { @rows[line].cells[column] }
 
+fn TableFile.label(self, column: Int) -> Text {
+  heading = unicode.trim(@headings[column])
+  if heading.is_empty() { "column {column + 1}" } else { heading }
+}
+
 // A cell is none if it's left blank for a person to fill.
 pub type NewRow = List<Text?>
 
-pub data Blank { line: Int, column: Int }
+pub data Blank { line: Int, heading: Text }
 
 pub type Printout {
   pub readonly text: Text = "",
@@ -55,15 +61,17 @@ fn Printout.add(edit self, text: Str) {
   @line += text.count("\n")
 }
 
-fn Printout.add_rows(edit self, rows: [NewRow], line_ending: csv.LineEnding) {
+fn Printout.add_rows(edit self, rows: [NewRow], file: TableFile) {
   for row in rows {
-    if not @text.ends_with("\n") { @add(line_ending.text()) }
+    if not @text.ends_with("\n") { @add(file.line_ending.text()) }
     for column, cell in row {
-      if cell is none { @blanks.push(Blank { line: @line, column }) }
+      if cell is none {
+        @blanks.push(Blank { line: @line, heading: file.label(column) })
+      }
     }
 
     var written = ""
-    csv.add_exact_row(edit written, row.map(cell => cell else ""), ',', line_ending)
+    csv.add_exact_row(edit written, row.map(cell => cell else ""), ',', file.line_ending)
     @add(written)
   }
 }
@@ -77,11 +85,11 @@ pub fn TableFile.rewrite(
   var out = Printout {}, done: Size = 0
   for line in replacements.keys().sorted() {
     out.add(@text[done..@rows[line].start])
-    out.add_rows(replacements[line], @line_ending)
+    out.add_rows(replacements[line], self)
     done = @rows[line].end
   }
 
   out.add(@text[done..])
-  out.add_rows(at_end, @line_ending)
+  out.add_rows(at_end, self)
   out
 }

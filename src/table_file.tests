@@ -35,9 +35,10 @@ test "a new cell is only quoted if it has to be, and a formula isn't marked" {
     == "a,b\n=1+1, -x \n\"1,2\",\"6\"\" pipe\"\n"
 }
 
-test "a cell that's left blank goes by the line that its row starts on" {
+test "a cell that's left blank goes by its heading, and the line that its row starts on" {
   rows = [new_row("two\nlines", none), new_row(none, "")]
-  out = TableFile("a,b\n\n1,2\n3,4").rewrite(Map.of_pairs([(Size(3), copy rows[..])]), rows[1..])
-  expect out.text == "a,b\n\n\"two\nlines\",\n,\n3,4\n,\n"
-  expect out.blanks.map(it => (it.line, it.column)) == [(3, 1), (5, 0), (7, 0)]
+  out = TableFile(", ESN\n\n1,2\n3,4").rewrite(Map.of_pairs([(Size(3), copy rows[..])]), rows[1..])
+  expect out.text == ", ESN\n\n\"two\nlines\",\n,\n3,4\n,\n"
+  expect out.blanks.map(it => (it.line, it.heading[..]))
+    == [(3, "ESN"), (5, "column 1"), (7, "column 1")]
 }
