@@ -1,6 +1,10 @@
 // These tests run the real main with --apply, on a simulated machine.
+import csv
+import random { Rng }
 import server/scenarios { CommandResult, run_command, write_file }
+import ./counties { County, Row, center_of, number_in }
 import ./main
+import ./written_tables { WrittenTable }
 
 fn with_files(ranges: Str, addresses: Str, scene: fn()) {
   scenarios.run(main.main, autostart: false, files: [("r", ranges), ("a", addresses)], scene)
@@ -292,5 +296,82 @@ test "a table that couldn't be checked isn't printed" with scenarios {
       "rangecheck: review.csv: these edits give a table that can't be checked, on its line 2: "
         + "paved is \"N\""
     )
+  })
+}
+
+// Marks the edits as a person might: renumbered, sorted anyhow, and with an answer on only some
+// rows.
+fn review_of(edit rng: Rng, drafted: [List<List<Text>>], accepted: [List<List<Text>>]) -> Text {
+  var numbers = List.filled_by(drafted.size, at => at + 1), lines = List<Text>()
+  rng.shuffle(edit numbers)
+  for at, steps in drafted {
+    words = if accepted.has(steps) { ["yes", "Y", ""] } else { ["NO", "n", ""] }
+    sure = if accepted.has(steps) { rng.below(steps.size) } else { -1 }
+    for position, step in steps {
+      word = words[rng.below(if position == sure { 2 } else { 3 })]
+      lines.push("{numbers[at]},{step[1..9].join(",")},{word}\n")
+    }
+  }
+
+  rng.shuffle(edit lines)
+  heading + lines.join("")
+}
+
+// Looks at the printed table alone, without the model of how it's put together.
+fn expect_no_harm(county: County, printed: Str) {
+  var reader = csv.named_reader(printed, ','), rows = List<Row>()
+  while reader.next() {
+    [street, town, low, high, side, center, esn] = [
+      "street", "town", "low", "high", "side", "center", "esn",
+    ].map(it => reader.get(it) else "") else panic("there are seven")
+    if street.is_blank() { continue }
+    expect esn == "" or esn.starts_with("{center_of(center)}-")
+    rows.push(Row { street, town, low: number_in(low), high: number_in(high), side, center })
+  }
+
+  (before, after) = (county.calls(), County { ..county, rows }.calls())
+  for home in county.homes {
+    wanted = Set.of([center_of(home.center)])
+    if Set.of(county.centers_for(before, home)) == wanted {
+      expect Set.of(county.centers_for(after, home)) == wanted
+    }
+  }
+}
+
+fn expect_sound_table(county: County, edit rng: Rng) {
+  written = WrittenTable.draw(edit rng, county)
+  write_file("r", written.text())
+  write_file("a", county.addresses_file())
+  write_file("n", county.aliases_file())
+  options = "--aliases n --ignore esn,note"
+  listed = csv.rows(run_command("r a {options} --csv edits").stdout, ',')
+  drafted = listed[1..].group_by(step => step[0]).values()
+  accepted = drafted.filter(_ => rng.below(4) > 0)
+  outcome = apply(review_of(edit rng, drafted, accepted), options)
+
+  expected = written.applying(accepted)
+  expect outcome.stdout == expected.text
+  expect_no_harm(county, outcome.stdout)
+
+  write_file("r", outcome.stdout)
+  check = run_command("r a {options}")
+  expect outcome.exit_code == check.exit_code
+  messages: List<Text> = expected.blanks.map(((line, column)) => {
+    "rangecheck: new table, line {line}: {column} is left blank for you to fill\n"
+  })
+
+  expect outcome.stderr
+    == messages.join("")
+      + "rangecheck: applied {accepted.size.with_noun("edit", "edits")}\n"
+      + check.stdout.lines()[..6].join("\n")
+      + "\n"
+}
+
+test "any choice of edits gives the model's table, and the counts that checking it gives" (
+  seed: u64,
+) with scenarios {
+  with_files("", "", () => {
+    var rng = random.new(seed)
+    for _ in 0..3 { expect_sound_table(County.draw(edit rng), edit rng) }
   })
 }

@@ -13,7 +13,7 @@ const names: List<List<Text>> = [
 
 const towns: List<List<Text>> = [["Ash", "ASH"], ["Elm", "elm"]]
 const centers: List<List<Text>> = [["North", "NORTH"], ["Bay Fire", "bay  fire"], ["Harbor"]]
-const sides: List<List<Text>> = [["even", "E"], ["odd", "o"], ["both", "Both", "B"]]
+const sides: List<List<Text>> = [["even", "E"], ["odd", "o", "O"], ["both", "Both", "B"]]
 
 const last_number = 16
 
