@@ -2,6 +2,7 @@
 """Runs the built program on a large made-up county, and checks its answers by plain lookups.
 
 The edits are then applied from the printed CSV, and the program is run on the mended table.
+--apply has to give the same rows.
 An argument sets the number of streets, each of which has about 100 addresses.
 """
 import collections
@@ -78,3 +79,20 @@ mended += [[step[name] for name in RANGE_COLUMNS] for step in steps if step["act
 assert set(verdicts(mended, addresses)) == {"agreeing"}
 save("mended.csv", RANGE_COLUMNS, mended)
 assert run("mended.csv", "edits", 0) == []
+
+# Accept every edit, in a table where each center has a code of its own.
+save("coded.csv", RANGE_COLUMNS + ["esn"], [row + [CENTERS.index(row[5])] for row in ranges])
+save("review.csv", list(steps[0]), [list({**step, "accept": "y"}.values()) for step in steps])
+command = [os.environ["PROGRAM"], "coded.csv", "addresses.csv", "--ignore", "esn", "--apply", "review.csv"]
+done = subprocess.run(command, capture_output=True, text=True)
+assert done.returncode == 0, done.stderr
+assert done.stderr.startswith(f"rangecheck: applied {int(steps[-1]['edit']):,} edits\n"), done.stderr
+assert done.stderr.split()[-2:] == ["total", f"{len(addresses):,}"], done.stderr
+printed = list(csv.reader(io.StringIO(done.stdout)))[1:]
+assert sorted(printed) == sorted([str(cell) for cell in row + [CENTERS.index(row[5])]] for row in mended)
+
+# If the table can't be written, nothing is said to have been applied.
+with subprocess.Popen(command, stdout=subprocess.PIPE, stderr=subprocess.PIPE, text=True) as cut_off:
+    cut_off.stdout.close()
+    message = cut_off.stderr.read()
+assert cut_off.returncode == 3 and "incomplete" in message and "applied" not in message, message
