@@ -96,7 +96,7 @@ fn has_wrong_claim(ranges: [Range], address: Address) -> Bool {
   ranges.any(range => range.covers(address) and range.center != address.center)
 }
 
-fn routes_rightly(routes: RoutingTable, address: Address) -> Bool {
+pub fn routes_rightly(routes: RoutingTable, address: Address) -> Bool {
   claim result == is_right(routes.ranges, address)
 
   own = routes.on_street(address.street)
