@@ -22,20 +22,61 @@ table used_column(name: Str) -> Column? {
   else     => none
 }
 
-pub type RowMaker { file: read TableFile, columns: List<Column>, has_letter_sides: Bool }
+// One of the rows has this center, and has this text in the column.
+spec fn is_centers_own(
+  file: TableFile,
+  column: Int,
+  rows: [Range],
+  center: Str,
+  text: Str,
+) -> Bool {
+  any row in rows {
+    row.center == center and file.holds(row.origin.line, column, text)
+  }
+}
+
+spec fn UnusedColumn.is_from(self, file: TableFile, column: Int, rows: [Range]) -> Bool {
+  every center, cell in @by_center {
+    if cell is some(text) { is_centers_own(file, column, rows, center, text) }
+  }
+}
+
+pub type RowMaker {
+  file: read TableFile,
+  ranges: [Range],
+  columns: List<Column>,
+  has_letter_sides: Bool,
+}
+  claim every at, column in @columns {
+    if column is :unused(unused) { unused.is_from(@file, at, @ranges) }
+  }
 
 // Returns none if the rows' cells differ, or there are no rows.
 fn common_cell(file: TableFile, column: Int, rows: [Range]) -> Text? {
+  claim if result is some(text) {
+    not rows.is_empty() and file.holds(rows[0].origin.line, column, text)
+  }
+
   first = file.cell((try rows.first()).origin.line, column)
   if rows.all(row => file.cell(row.origin.line, column) == first) { first } else { none }
 }
 
-fn UnusedColumn.new(file: TableFile, column: Int, centers: Map<Text, List<Range>>) -> UnusedColumn {
+fn UnusedColumn.new(
+  file: TableFile,
+  column: Int,
+  ranges: [Range],
+  centers: Map<Text, List<Range>>,
+) -> UnusedColumn {
+  proved require every center, rows in centers {
+    every row in rows { row.center == center and ranges.has(row) }
+  }
+
+  claim result.is_from(file, column, ranges)
+
   var by_center = Map<Text, Text?>()
   for center, rows in centers { by_center[center] = common_cell(file, column, rows) }
 
-  is_empty =
-    centers.all((_, rows) => rows.all(row => file.cell(row.origin.line, column).is_blank()))
+  is_empty = ranges.all(row => file.cell(row.origin.line, column).is_blank())
   UnusedColumn { is_empty, by_center }
 }
 
@@ -44,8 +85,12 @@ pub fn RowMaker.new(file: TableFile, ranges: [Range]) -> RowMaker {
   centers = ranges.group_by(range => range.center)
   var columns = List<Column>(), has_letter_sides = false
   for at, heading in file.headings {
+    invariant columns.size == at and every done, column in columns {
+      if column is :unused(unused) { unused.is_from(file, done, ranges) }
+    }
+
     column: Column =
-      used_column(unicode.name_key(heading)) else :unused(UnusedColumn(file, at, centers))
+      used_column(unicode.name_key(heading)) else :unused(UnusedColumn(file, at, ranges, centers))
     if column is :side and ranges.first() is some(first) {
       has_letter_sides = unicode.trim(file.cell(first.origin.line, at)).size == 1
     }
@@ -53,7 +98,7 @@ pub fn RowMaker.new(file: TableFile, ranges: [Range]) -> RowMaker {
     columns.push(column)
   }
 
-  RowMaker { file, columns, has_letter_sides }
+  RowMaker { file, ranges, columns, has_letter_sides }
 }
 
 fn RowMaker.copied_cell(
@@ -76,6 +121,14 @@ fn RowMaker.copied_cell(
 
 // `removed` has the rows that the same edit removes, and not those that it keeps.
 pub fn RowMaker.row(self, added: Range, removed: [Range]) -> NewRow {
+  // No cell of an unused column is copied from a row with another center.
+  claim result.size == @columns.size and every at, cell in result {
+    if @columns[at] is :unused(_) and cell is some(text) and not text.is_empty() {
+      is_centers_own(@file, at, removed, added.center, text)
+        or is_centers_own(@file, at, @ranges, added.center, text)
+    }
+  }
+
   side = added.side.name
   List.filled_by(@columns.size, at => match @columns[at] {
     :street => added.origin.street

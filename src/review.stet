@@ -24,6 +24,8 @@ pub data Step {
 
 // The key has every field, so the order that the steps came in makes no difference.
 fn in_order(steps: [Step]) -> List<Step> {
+  claim is_permutation(result, steps)
+
   steps.sorted_by(it => {
     names = (it.street[..], it.town[..], it.center[..])
     (Int(it.action), it.line else -1, it.low, it.high, Int(it.side), names)
@@ -94,15 +96,37 @@ fn step_of(action: Action, range: Range) -> Step {
   }
 }
 
-fn sorted_steps(proposal: Edit) -> List<Step> {
-  in_order(proposal.steps().map(((action, range)) => step_of(action, range)))
+fn steps_of(proposal: Edit) -> List<Step> {
+  proposal.steps().map(((action, range)) => step_of(action, range))
 }
 
 // Returns the drafted edits that have the accepted ones' steps, in their drafted order.
 pub fn find_drafted(accepted: [MarkedEdit], drafted: [Edit]) -> List<Edit> {
-  known = Set.of(drafted.map(proposal => sorted_steps(proposal)))
+  // Nothing is applied that wasn't accepted, step for step, and nothing that was is left out.
+  claim if succeeds {
+    every proposal in result {
+      drafted.has(proposal)
+        and any marked in accepted { is_permutation(marked.steps, steps_of(proposal)) }
+    }
+  }
+
+  claim if succeeds {
+    every marked in accepted {
+      any proposal in result { is_permutation(marked.steps, steps_of(proposal)) }
+    }
+  }
+
+  known = Set.of(drafted.map(proposal => in_order(steps_of(proposal))))
   var numbers = Map<List<Step>, Int>(), mistakes = List<Mistake>()
-  for marked in accepted {
+  for at, marked in accepted {
+    invariant every steps, _ in numbers {
+      known.has(steps) and any other in accepted { in_order(other.steps) == steps }
+    }
+
+    invariant if mistakes.is_empty() {
+      every other in accepted[..at] { numbers.has(in_order(other.steps)) }
+    }
+
     steps = in_order(marked.steps)
     if not known.has(steps) {
       message = "edit {marked.number} isn't one that's drafted now. "
@@ -117,5 +141,13 @@ pub fn find_drafted(accepted: [MarkedEdit], drafted: [Edit]) -> List<Edit> {
   }
 
   if not mistakes.is_empty() { fail Unreadable { mistakes } }
-  drafted.filter(proposal => numbers.has(sorted_steps(proposal)))
+  chosen = drafted.filter(proposal => numbers.has(in_order(steps_of(proposal))))
+  prove every marked in accepted {
+    any proposal in chosen { in_order(marked.steps) == in_order(steps_of(proposal)) }
+  } by {
+    prove known.has(in_order(marked.steps))
+    prove any proposal in drafted { in_order(marked.steps) == in_order(steps_of(proposal)) }
+  }
+
+  chosen
 }

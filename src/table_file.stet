@@ -38,7 +38,15 @@ pub fn TableFile.new(text: Str) -> TableFile {
   TableFile { headings: heading.cells, text, rows, line_ending }
 }
 
-pub fn TableFile.cell(self, line: Size, column: Int) -> Str { @rows[line].cells[column] }
+pub spec fn TableFile.holds(self, line: Size, column: Int, text: Str) -> Bool {
+  @rows.get(line) is some(row) and row.cells.get(column) == text
+}
+
+pub fn TableFile.cell(self, line: Size, column: Int) -> Str {
+  claim @holds(line, column, result)
+
+  @rows[line].cells[column]
+}
 
 fn TableFile.label(self, column: Int) -> Text {
   heading = unicode.trim(@headings[column])
