@@ -1,12 +1,9 @@
 # Notes
 
 ## Open questions about the spec
-- **What if the new table is one that the program would refuse to check?** That can happen if the edits
-  leave a listed column with only directions, as when a Y/N column loses its last Y, or copy a note of
-  several lines into a row with many commas. Checking it couldn't give the counts, so `--apply` is
-  refused too, and says why. Should the table be printed with a warning instead?
-- **May an edit that I haven't accepted have a row that can't be read,** such as one whose `low` isn't
-  a number? Taken as no, by rule 6. Its rows needn't match the draft, and can be deleted.
+- **Should a short stub move if the county lists an address in it?** Taken as no. The address is
+  either right already, which rule 2 protects, or its number has two centers and is left for a person.
+  So the whole stub stays, whatever N is, even if neither of those two centers is the row's.
 
 ## Rules that must always hold
 1. Every county address is counted once: as agreeing, uncovered, claimed twice or misrouted.
@@ -24,6 +21,8 @@
 10. No cell of an unused column is copied to a row with another center.
 11. Checking the printed table gives the counts that came with it, and every address that was right
     still goes to its center.
+12. With `--stubs N`, a stub of more than N numbers keeps its center.
+13. `--stubs` never changes a verdict or a count for the table that I gave.
 
 ## Other rules
 - Each row of the county's list counts as an address, even if it repeats another. A row of blank
@@ -51,8 +50,16 @@
   name's current name there, and needs the other files to have towns.
 - Every line that's in a chain of aliases is named, with a line that it's chained to. Two aliases for
   every town are a chain even if each town in the files overrides one of them.
-- A split moves only the stretch from the first wrong address to the last, even if that leaves a short
-  stub of the old range, because the stub may serve homes that the list lacks.
+- A split moves the stretch from the first wrong address to the last. It only takes a stub too if
+  `--stubs` says so, because the stub may serve homes that the list lacks.
+- Whether a row for both sides is redrawn as odd and even ranges is decided before any stub moves. Each
+  side then has its own stubs, and the two sides aren't joined again.
+- Stubs move before extensions are drafted. So the joined range can be extended, and an address beyond
+  it that's for the stub's old center may need a new range.
+- A row keeps its stubs if another row claims one of its addresses too, even one that's left for a
+  person. An overlap where the county has no address doesn't hold a stub back.
+- An edit that fixes a misrouted address is headed "split", even if its whole row moves.
+- The N of `--stubs` is written in digits alone, and can be as large as I like.
 - If the county gives one house number two centers, as for 12A and 12B, edits leave that number's
   centers alone, and the report leaves it for a person.
 - If no split or extension can reach an uncovered address, a new range is drafted, but only on a street
@@ -75,6 +82,11 @@
   have that ' or not, and the new table never gets one.
 - A review's street, town and center have to be spelled just as they're drafted, apart from outer
   spaces. Its numbers, sides and actions go by what they mean, so 007 is 7 and O is odd.
+- A review is refused for a row that can't be read, even in an edit that I haven't accepted. Such an
+  edit's rows needn't match the draft.
+- If the program would refuse to check the new table, `--apply` is refused too, and says why. That can
+  happen if the edits leave a listed column with only directions, as when a Y/N column loses its last Y,
+  or copy a note of several lines into a row with many commas.
 - In the new table, an edit's added rows go where its first removed row was, and a kept row doesn't
   count as removed. Edits that remove nothing go at the very end, even after blank lines. Both are in
   their drafted order, whatever the review's is.
