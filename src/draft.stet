@@ -71,9 +71,18 @@ fn as_in_table(redrawn: Range, group: [Range]) -> Range {
   }) else redrawn
 }
 
+// Returns what should replace one group of the street's ranges. Rivals keep their stubs.
+fn split(group: [Range], ranges: [Range], wanted: [Point], stub_limit: Int) -> List<Range> {
+  pieces = splits.redraw(group, wanted)
+  if stub_limit == 0 or pieces.size < 2 { return pieces }
+  [row] = group else return pieces
+  if splits.has_rival(row, ranges, wanted) { return pieces }
+  splits.move_stubs(row, pieces, wanted, stub_limit)
+}
+
 // Returns an edit for each group of ranges that changes, and one more for any new ranges. No range
 // is in two of them.
-fn street_edits(street: StreetId, ranges: [Range], wanted: [Point]) -> List<Edit> {
+fn street_edits(street: StreetId, ranges: [Range], wanted: [Point], stub_limit: Int) -> List<Edit> {
   claim edits.keep_every_number(result)
 
   if ranges.is_empty() { return [] }
@@ -83,7 +92,7 @@ fn street_edits(street: StreetId, ranges: [Range], wanted: [Point]) -> List<Edit
   for owner, group in groups {
     invariant owners.size == redrawn.size
 
-    redrawn.append(splits.redraw(group, wanted))
+    redrawn.append(split(group, ranges, wanted, stub_limit))
     owners.grow_to(redrawn.size, owner)
   }
 
@@ -121,6 +130,7 @@ fn Draft.add_street(
   addresses: [Address],
   verdicts: [Verdict],
   positions: [Int],
+  stub_limit: Int,
 ) {
   proved require verdicts.size == addresses.size
   proved require every at in positions { 0 <= at < addresses.size }
@@ -137,7 +147,7 @@ fn Draft.add_street(
   street = addresses[positions[0]].street
   ranges = routes.on_street(street)
   wanted = points.of(positions.map(at => addresses[at]))
-  proposals = street_edits(street, ranges, wanted)
+  proposals = street_edits(street, ranges, wanted, stub_limit)
   for at in positions {
     if verdicts[at] == :agreeing { continue }
     address = addresses[at]
@@ -155,7 +165,12 @@ fn Draft.add_street(
   @edits.append(proposals)
 }
 
-fn propose(routes: RoutingTable, addresses: [Address], verdicts: [Verdict]) -> Draft {
+fn propose(
+  routes: RoutingTable,
+  addresses: [Address],
+  verdicts: [Verdict],
+  stub_limit: Int,
+) -> Draft {
   proved require verdicts.size == addresses.size
   claim edits.keep_every_number(result.edits)
   claim are_justified(result.remedies, routes.ranges, addresses, verdicts)
@@ -183,7 +198,7 @@ fn propose(routes: RoutingTable, addresses: [Address], verdicts: [Verdict]) -> D
     }
 
     if positions.any(at => verdicts[at] != :agreeing) {
-      draft.add_street(routes, addresses, verdicts, positions)
+      draft.add_street(routes, addresses, verdicts, positions, stub_limit)
     }
   }
 
@@ -211,7 +226,13 @@ fn Draft.fixes_what_it_says(self, routes: RoutingTable, addresses: [Address]) ->
   true
 }
 
-pub fn Draft.new(routes: RoutingTable, addresses: [Address], verdicts: [Verdict]) -> Draft {
+// A split takes with it the stubs that have up to `stub_limit` house numbers.
+pub fn Draft.new(
+  routes: RoutingTable,
+  addresses: [Address],
+  verdicts: [Verdict],
+  stub_limit: Int = 0,
+) -> Draft {
   require verdicts.size == addresses.size
   claim edits.keep_every_number(result.edits)
   claim are_justified(result.remedies, routes.ranges, addresses, verdicts)
@@ -224,7 +245,7 @@ pub fn Draft.new(routes: RoutingTable, addresses: [Address], verdicts: [Verdict]
     }
   }
 
-  draft = propose(routes, addresses, verdicts)
+  draft = propose(routes, addresses, verdicts, stub_limit)
   if not edits.can_all_be_applied(draft.edits, routes) {
     panic("each row that's removed is in the table, and no other edit removes it")
   }

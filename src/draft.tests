@@ -33,9 +33,9 @@ fn applied(ranges: [Range], accepted: [Edit]) -> List<Range> {
   rows + accepted.flat_map(proposal => proposal.added)
 }
 
-fn draft_for(ranges: [Range], addresses: [Address]) -> Draft {
+fn draft_for(ranges: [Range], addresses: [Address], stub_limit: Int = 0) -> Draft {
   routes = RoutingTable(ranges)
-  Draft(routes, addresses, routes.verdicts(addresses))
+  Draft(routes, addresses, routes.verdicts(addresses), stub_limit)
 }
 
 fn expect_no_harm(before: [Range], after: [Range], addresses: [Address]) {
@@ -165,6 +165,28 @@ test "a range that's both split and extended has one edit" {
   )
   expect draft.edits.map(proposal => samples.show(proposal.added))
     == ["odd 101-299 A, odd 301-411 B"]
+}
+
+fn added_with_stubs(ranges: [Range], addresses: [Address]) -> List<Text> {
+  draft_for(ranges, addresses, stub_limit: 2).edits.map(proposal => samples.show(proposal.added))
+}
+
+test "a stub goes before extensions are drafted" {
+  mill = [range(:odd, 101, 199, "A")]
+  expect added_with_stubs(mill, [address(151, "B"), address(195, "B"), address(205, "B")])
+    == ["odd 101-149 A, odd 151-205 B"]
+  expect added_with_stubs(mill, [address(151, "B"), address(195, "B"), address(205, "A")])
+    == ["odd 101-149 A, odd 151-199 B", "odd 205-205 A"]
+}
+
+test "rows keep their stubs if they claim the same address, and not for just overlapping" {
+  rows = [range(:odd, 1, 9, "A"), range(:odd, 9, 19, "B")]
+  homes: List<Address> = [address(3, "C")]
+  expect added_with_stubs(rows, homes) == ["odd 1-3 C, odd 5-9 A"]
+  expect added_with_stubs(rows, homes + [address(9, "B")])
+    == ["odd 1-1 A, odd 3-3 C, odd 5-7 A, odd 9-19 B"]
+  expect added_with_stubs(rows, homes + [address(9, "A"), address(9, "B")])
+    == ["odd 1-1 A, odd 3-3 C, odd 5-9 A"]
 }
 
 // Says that the first edit fixes number 5, which two ranges claim and which should go to B.

@@ -87,6 +87,12 @@ fn Range.last_number(self) -> Int {
   if @side.has(@high) { @high } else { @high - 1 }
 }
 
+// Only the numbers on the range's side count.
+pub fn Range.number_count(self) -> Int {
+  step = if @side == :both { 1 } else { 2 }
+  (@last_number() - @first_number()) / step + 1
+}
+
 // The two may be written differently, as odd 0-10 and odd 1-9 are.
 pub fn Range.has_same_numbers(self, other: Range) -> Bool {
   claim if result {

@@ -130,6 +130,41 @@ fn cut(range: Range, moves: [Stretch]) -> List<Range> {
   pieces
 }
 
+// Another of the street's ranges claims one of the row's points too, even if it's a disputed one.
+pub fn has_rival(row: Range, ranges: [Range], wanted: [Point]) -> Bool {
+  wanted.any(point => row.has(point.number) and ranges.count(range => range.has(point.number)) > 1)
+}
+
+// `pieces` are what `row` was redrawn as. Each stub of up to `limit` numbers goes to the center of
+// the piece beside it, and joins that piece.
+pub fn move_stubs(row: Range, pieces: [Range], wanted: [Point], limit: Int) -> List<Range> {
+  var joined = List<Range>()
+  for side in Side.all {
+    joined.append(move_end_pieces(row, pieces.filter(piece => piece.side == side), wanted, limit))
+  }
+
+  joined
+}
+
+// The pieces are one side's, in order.
+fn move_end_pieces(row: Range, pieces: [Range], wanted: [Point], limit: Int) -> List<Range> {
+  if pieces.size < 2 { return pieces }
+
+  var moved = copy pieces
+  last = pieces.size - 1
+  if may_move(pieces[0], row, wanted, limit) { moved[0].center = pieces[1].center }
+  if may_move(pieces[last], row, wanted, limit) { moved[last].center = pieces[last - 1].center }
+  join_neighbors(moved)
+}
+
+// A point in a piece that kept the row's center is either right already or disputed. No edit may
+// change its center, so it holds the whole piece back.
+fn may_move(piece: Range, row: Range, wanted: [Point], limit: Int) -> Bool {
+  piece.center == row.center
+    and piece.number_count() <= limit
+    and not wanted.any(point => piece.has(point.number))
+}
+
 // Joins pieces that have one center, if they overlap or touch. They're all on the same side. The
 // joined range has the street's current name if any of its pieces does.
 fn join_neighbors(take pieces: List<Range>) -> List<Range> {
