@@ -38,7 +38,77 @@ fn draft_for(ranges: [Range], addresses: [Address], stub_limit: Int = 0) -> Draf
   Draft(routes, addresses, routes.verdicts(addresses), stub_limit)
 }
 
-fn expect_no_harm(before: [Range], after: [Range], addresses: [Address]) {
+// Returns what the draft leaves in place of a row, and of any rivals that it has.
+fn Draft.in_place_of(self, row: Range) -> List<Range> {
+  @edits.first_where(proposal => proposal.removed.has(row))?.added else [row]
+}
+
+// A stub that should move, and the center that it should go to.
+data Stub { street: Int, numbers: List<Int>, center: Text }
+
+// Works out a row's short stubs a number at a time, from the draft that moves none.
+fn short_stubs(
+  row: Range,
+  plain: Draft,
+  ranges: [Range],
+  addresses: [Address],
+  limit: Int,
+) -> List<Stub> {
+  own = List
+    .filled_by(last_number + 1, number => number)
+    .filter(number => not centers_for([row], row.street, number).is_empty())
+  listed =
+    own.filter(number => addresses.any(it => it.street == row.street and it.number == number))
+  if listed.any(number => centers_for(ranges, row.street, number).size > 1) { return [] }
+
+  var stubs = List<Stub>()
+  for _, on_side in plain.in_place_of(row).group_by(piece => piece.side) {
+    runs = own
+      .flat_map(number => centers_for(on_side, row.street, number).map(it => (number, it)))
+      .chunks_by(it => it.1)
+    if runs.size < 2 { continue }
+    for (end, neighbor) in [(0, 1), (runs.size - 1, runs.size - 2)] {
+      numbers = runs[end].map(it => it.0)
+      if runs[end][0].1 == row.center
+          and numbers.size <= limit
+          and not numbers.any(it => listed.has(it)) {
+        stubs.push(Stub { street: row.street, numbers, center: runs[neighbor][0].1 })
+      }
+    }
+  }
+
+  stubs
+}
+
+// The draft differs from the plain one by just the short stubs, which are returned.
+fn expect_moved_stubs(
+  draft: Draft,
+  ranges: [Range],
+  addresses: [Address],
+  limit: Int,
+) -> List<Stub> {
+  plain = draft_for(ranges, addresses)
+  var all_stubs = List<Stub>()
+  for row in ranges {
+    stubs = short_stubs(row, plain, ranges, addresses, limit)
+    (was, now) = (plain.in_place_of(row), draft.in_place_of(row))
+    expect now.size == was.size - stubs.size
+    for number in 0..=last_number {
+      if centers_for([row], row.street, number).is_empty() { continue }
+      if stubs.first_where(stub => stub.numbers.has(number)) is some(stub) {
+        expect centers_for(now, row.street, number) == [stub.center]
+      } else {
+        expect centers_for(now, row.street, number) == centers_for(was, row.street, number)
+      }
+    }
+
+    all_stubs.append(stubs)
+  }
+
+  all_stubs
+}
+
+fn expect_no_harm(before: [Range], after: [Range], addresses: [Address], stubs: [Stub]) {
   for home in addresses {
     was = centers_for(before, home.street, home.number)
     now = centers_for(after, home.street, home.number)
@@ -57,9 +127,13 @@ fn expect_no_harm(before: [Range], after: [Range], addresses: [Address]) {
       expect min(was.size, 1) <= now.size <= max(was.size, 1)
 
       // A number that had a center only gets a new one if the county wants that on both sides of
-      // it.
+      // it, or it's in a short stub.
       for center in now {
         if was.is_empty() or was.has(center) { continue }
+        if stubs.any(it => it.street == street and it.center == center and it.numbers.has(number)) {
+          continue
+        }
+
         homes = addresses.filter(home => home.street == street and home.center == center)
         expect homes.any(home => home.number <= number) and homes.any(home => home.number >= number)
       }
@@ -79,14 +153,20 @@ fn expect_nothing_added_back(proposal: Edit) {
   expect not steps.any(step => step.0 == :add and removed.has(effect_of(step.1)))
 }
 
-fn expect_sound_draft(ranges: [Range], addresses: [Address], choice: u64) {
-  draft = draft_for(ranges, addresses)
+fn expect_sound_draft(ranges: [Range], addresses: [Address], choice: u64, stub_limit: Int = 0) {
+  draft = draft_for(ranges, addresses, stub_limit)
+  stubs = if stub_limit == 0 {
+    []
+  } else {
+    expect_moved_stubs(draft, ranges, addresses, stub_limit)
+  }
+
   all_applied = applied(ranges, draft.edits)
   each_applied = draft.edits.map(proposal => applied(ranges, [proposal]))
   var rng = random.new(choice)
   some_applied = applied(ranges, draft.edits.filter(_ => rng.below(2) == 0))
   for after in each_applied + [all_applied, some_applied] {
-    expect_no_harm(ranges, after, addresses)
+    expect_no_harm(ranges, after, addresses, stubs)
   }
 
   for proposal in draft.edits { expect_nothing_added_back(proposal) }
@@ -117,17 +197,19 @@ fn expect_sound_draft(ranges: [Range], addresses: [Address], choice: u64) {
   }
 
   expect useful.size == draft.edits.size
-  expect draft_for(all_applied, addresses).edits.is_empty()
+  expect draft_for(all_applied, addresses, stub_limit).edits.is_empty()
 }
 
 test "edits fix what they say and harm nothing, whichever are accepted" (
   rows: List<(Side, Number, Number, Center)>,
   homes: List<(Number, Center)>,
   choice: u64,
+  stub_limit: Number,
 ) {
   ranges = rows.map(((side, a, b, center)) => range(side, min(a, b), max(a, b), center.name))
   addresses = homes.map(((number, center)) => address(number, center.name))
   expect_sound_draft(ranges, addresses, choice)
+  expect_sound_draft(ranges, addresses, choice, stub_limit)
 }
 
 // Generated lists are mostly overlaps and disputes, so these towns have short ranges, and centers
@@ -155,6 +237,25 @@ test "and likewise in towns with gaps and boundaries" {
 
     rng.shuffle(edit addresses)
     expect_sound_draft(ranges, addresses, u64(town))
+  }
+}
+
+// These have longer rows and fewer homes, so that most towns have stubs.
+test "short stubs move, and do no harm, in thinly settled towns" {
+  var rng = random.new(2)
+  for town in 0..2000 {
+    var ranges = List<Range>(), addresses = List<Address>()
+    for _ in 0..=rng.below(3) {
+      low = rng.below(last_number - 6)
+      high = min(low + 4 + rng.below(16), last_number)
+      ranges.push(range(Side.all[rng.below(3)], low, high, Center.all[rng.below(3)].name))
+    }
+
+    for _ in 0..=rng.below(7) {
+      addresses.push(address(rng.below(last_number + 1), Center.all[rng.below(3)].name))
+    }
+
+    expect_sound_draft(ranges, addresses, u64(town), stub_limit: 1 + rng.below(8))
   }
 }
 
