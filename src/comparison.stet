@@ -25,11 +25,15 @@ pub type Comparison {
     }
   }
 
-pub fn Comparison.new(take ranges: List<Range>, take addresses: List<Address>) -> Comparison {
+pub fn Comparison.new(
+  take ranges: List<Range>,
+  take addresses: List<Address>,
+  stub_limit: Int = 0,
+) -> Comparison {
   claim result.routes.ranges == old ranges and result.addresses == old addresses
 
   routes = RoutingTable(ranges)
   verdicts = routes.verdicts(addresses)
-  drafted = Draft(routes, addresses, verdicts)
+  drafted = Draft(routes, addresses, verdicts, stub_limit)
   Comparison { routes, addresses, verdicts, draft: drafted }
 }

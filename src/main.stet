@@ -15,6 +15,10 @@ import ./review
 import ./routing { Verdict }
 import ./sheet { Unreadable }
 
+type WholeNumber = Text
+  where not it.is_empty() and it.bytes.all(byte => byte.is_digit()),
+    "must be a whole number, 0 or more"
+
 // Compares a routing table's street ranges with a county's addresses. Exits with 0 if every address
 // agrees, with 1 if some don't, and with 2 if a file can't be read.
 data Options {
@@ -22,6 +26,7 @@ data Options {
   addresses: cli.File,   // CSV with the columns number, street, center and maybe town
   aliases: cli.File?,    // CSV of street names, with the columns former, current and maybe town
   ignore: Text?,         // headings of unused columns to pass over, with commas between them
+  stubs: WholeNumber?,   // let a split take with it each stub of up to N house numbers
   csv: export.Listing?,  // print one of these lists as CSV, in place of the report
   apply: cli.File?,      // print the table with the edits that this marked list accepts
 } where csv is none or apply is none, "--apply can't be used with --csv"
@@ -30,6 +35,7 @@ Options is cli.Cli {
   ranges as "RANGES",
   addresses as "ADDRESSES",
   ignore as "--ignore LIST",
+  stubs as "--stubs N",
   csv as "--csv",
   apply as "--apply REVIEW"
 }
@@ -47,6 +53,12 @@ fn load<T: Owned>(file: cli.File, parse: fn(Str) -> T fails Unreadable) -> T {
 
 fn Options.ignored(self) -> List<Text> {
   (@ignore else "").split(',').map(name => unicode.name_key(name))
+}
+
+// No stub has as many numbers as the largest Int, so that means the same as any larger N.
+fn Options.stub_limit(self) -> Int {
+  digits = @stubs else return 0
+  digits.parse_digits(10) else Int.max_value()
 }
 
 // The table's text is kept, so that edits are applied to just what they were drafted from.
@@ -83,7 +95,7 @@ fn compare(options: Options) -> Run {
     fail Refusal { messages: ["an alias names a town, but the other files have no town column"] }
   }
 
-  Run { found: Comparison(ranges, addresses), table_text, names }
+  Run { found: Comparison(ranges, addresses, options.stub_limit()), table_text, names }
 }
 
 fn exit_code(verdicts: [Verdict]) -> u8 {

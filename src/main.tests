@@ -546,6 +546,7 @@ test "an option that's given twice is refused, and named" with scenarios {
     ("--csv", "edits", "addresses"),
     ("--ignore", "zip", "unit"),
     ("--apply", "m", "n"),
+    ("--stubs", "0", "4"),
   )
   with_files(mill_ranges, mill_addresses, () => {
     write_file("m", "former,current\nPond Rd,Mill Rd\n")

@@ -1,0 +1,200 @@
+// These tests run the real main with --stubs, on a simulated machine.
+import server/scenarios { CommandResult, run_command, write_file }
+import ./main
+
+fn with_files(ranges: Str, addresses: Str, scene: fn()) {
+  scenarios.run(main.main, autostart: false, files: [("r", ranges), ("a", addresses)], scene)
+}
+
+const mill_ranges = "street,low,high,side,center\nMILL RD,101,299,odd,North\n"
+const mill_addresses = "number,street,center\n105,Mill Road,Harbor\n291,Mill Road,Harbor\n"
+
+test "a row that moves whole is still headed as a split" with scenarios {
+  stdout = """
+    County addresses
+    agreeing       0
+    uncovered      0
+    claimed twice  0
+    misrouted      2
+    total          2
+
+    Addresses misrouted
+    line  address        county says  routed to       fix
+       2  105 Mill Road  Harbor       North (line 2)  edit 1
+       3  291 Mill Road  Harbor       North (line 2)  edit 1
+
+    Edit 1: split MILL RD, to fix 2 addresses
+      remove  MILL RD  101-299  odd  North   (line 2)
+      add     MILL RD  101-299  odd  Harbor
+
+    """
+
+  with_files(mill_ranges, mill_addresses, () => {
+    expect run_command("r a --stubs {each("4", "004", "99999999999999999999")}")
+      == CommandResult { exit_code: 1, stdout }
+  })
+}
+
+test "each end is judged by itself" with scenarios {
+  stdout = """
+    edit,action,line,street,town,low,high,side,center,accept
+    1,remove,2,MILL RD,,101,299,odd,North,
+    1,add,,MILL RD,,101,291,odd,Harbor,
+    1,add,,MILL RD,,293,299,odd,North,
+
+    """
+
+  with_files(mill_ranges, mill_addresses, () => {
+    expect run_command("r a --stubs 3 --csv edits") == CommandResult { exit_code: 1, stdout }
+  })
+}
+
+test "whether a row is split by side is decided first" with scenarios {
+  ranges = """
+    street,low,high,side,center
+    OAK ST,1,99,both,Harbor
+    ELM ST,1,99,both,Harbor
+
+    """
+
+  addresses = """
+    number,street,center
+    4,Oak Street,North
+    95,Oak Street,North
+    4,Elm Street,North
+    51,Elm Street,Harbor
+    96,Elm Street,North
+
+    """
+
+  stdout = """
+    edit,action,line,street,town,low,high,side,center,accept
+    1,remove,2,OAK ST,,1,99,both,Harbor,
+    1,add,,OAK ST,,1,95,both,North,
+    1,add,,OAK ST,,96,99,both,Harbor,
+    2,remove,3,ELM ST,,1,99,both,Harbor,
+    2,add,,ELM ST,,1,99,odd,Harbor,
+    2,add,,ELM ST,,2,98,even,North,
+
+    """
+
+  with_files(ranges, addresses, () => {
+    expect run_command("r a --stubs 3 --csv edits") == CommandResult { exit_code: 1, stdout }
+  })
+}
+
+test "a piece in the middle stays, and so do the stubs of rivals" with scenarios {
+  ranges = """
+    street,low,high,side,center
+    MILL RD,101,199,odd,North
+    N MAIN ST,1,20,both,North
+    N MAIN ST,3,40,both,Harbor
+
+    """
+
+  addresses = """
+    number,street,center
+    103,Mill Road,Harbor
+    149,Mill Road,Harbor
+    155,Mill Road,Sheriff
+    197,Mill Road,Sheriff
+    10,North Main Street,Harbor
+
+    """
+
+  stdout = """
+    edit,action,line,street,town,low,high,side,center,accept
+    1,remove,2,MILL RD,,101,199,odd,North,
+    1,add,,MILL RD,,101,149,odd,Harbor,
+    1,add,,MILL RD,,151,153,odd,North,
+    1,add,,MILL RD,,155,199,odd,Sheriff,
+    2,remove,3,N MAIN ST,,1,20,both,North,
+    2,keep,4,N MAIN ST,,3,40,both,Harbor,
+    2,add,,N MAIN ST,,1,2,both,North,
+
+    """
+
+  with_files(ranges, addresses, () => {
+    expect run_command("r a --stubs 5 --csv edits") == CommandResult { exit_code: 1, stdout }
+  })
+}
+
+test "the joined range can be extended" with scenarios {
+  ranges = """
+    street,low,high,side,center
+    MILL RD,101,199,odd,North
+
+    """
+
+  addresses = """
+    number,street,center
+    151,Mill Road,Harbor
+    195,Mill Road,Harbor
+    205,Mill Road,Harbor
+
+    """
+
+  stdout = """
+    edit,action,line,street,town,low,high,side,center,accept
+    1,remove,2,MILL RD,,101,199,odd,North,
+    1,add,,MILL RD,,101,149,odd,North,
+    1,add,,MILL RD,,151,205,odd,Harbor,
+
+    """
+
+  with_files(ranges, addresses, () => {
+    expect run_command("r a --stubs 2 --csv edits") == CommandResult { exit_code: 1, stdout }
+  })
+}
+
+test "a review is applied with the N that it was listed with" with scenarios {
+  ranges = """
+    street,low,high,side,center,ESN
+    MILL RD,101,299,O,North,011
+    OAK ST,1,99,B,Harbor,022
+
+    """
+
+  review = """
+    edit,action,line,street,town,low,high,side,center,accept
+    1,remove,2,MILL RD,,101,299,odd,North,yes
+    1,add,,MILL RD,,101,299,odd,Harbor,
+
+    """
+
+  stdout = """
+    street,low,high,side,center,ESN
+    MILL RD,101,299,O,Harbor,022
+    OAK ST,1,99,B,Harbor,022
+
+    """
+
+  with_files(ranges, mill_addresses, () => {
+    write_file("review.csv", review)
+    applied = run_command("r a --ignore esn --stubs 4 --apply review.csv")
+    expect applied.exit_code == 0 and applied.stdout == stdout
+    expect applied.stderr.starts_with("rangecheck: applied 1 edit\n")
+
+    refused =
+      run_command("r a --ignore esn {each("", "--stubs 0", "--stubs 3")} --apply review.csv")
+    expect refused.exit_code == 2 and refused.stdout == ""
+    expect refused.stderr.starts_with(
+      "rangecheck: review.csv, line 2: edit 1 isn't one that's drafted now"
+    )
+  })
+}
+
+test "0 is the same as leaving the option out" with scenarios {
+  with_files(mill_ranges, mill_addresses.replace("105", "103"), () => {
+    listing = each("", "--csv addresses", "--csv edits")
+    expect run_command("r a --stubs 0 {listing}") == run_command("r a {listing}")
+  })
+}
+
+test "N has to be a whole number" with scenarios {
+  stderr = "rangecheck: --stubs: must be a whole number, 0 or more (see --help)\n"
+  with_files(mill_ranges, mill_addresses, () => {
+    expect run_command("r a --stubs '{each("2.5", "-1", "+4", "four", "1e3", "1,000", " 4", "")}'")
+      == CommandResult { exit_code: 2, stderr }
+  })
+}
