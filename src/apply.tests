@@ -338,12 +338,12 @@ fn expect_no_harm(county: County, printed: Str) {
   }
 }
 
-fn expect_sound_table(county: County, edit rng: Rng) {
+fn expect_sound_table(county: County, edit rng: Rng, stubs: Str = "") {
   written = WrittenTable.draw(edit rng, county)
   write_file("r", written.text())
   write_file("a", county.addresses_file())
   write_file("n", county.aliases_file())
-  options = "--aliases n --ignore esn,note"
+  options = "--aliases n --ignore esn,note {stubs}"
   listed = csv.rows(run_command("r a {options} --csv edits").stdout, ',')
   drafted = listed[1..].group_by(step => step[0]).values()
   accepted = drafted.filter(_ => rng.below(4) > 0)
@@ -373,5 +373,15 @@ test "any choice of edits gives the model's table, and the counts that checking 
   with_files("", "", () => {
     var rng = random.new(seed)
     for _ in 0..3 { expect_sound_table(County.draw(edit rng), edit rng) }
+  })
+}
+
+test "and likewise with --stubs" (seed: u64) with scenarios {
+  with_files("", "", () => {
+    var rng = random.new(seed)
+    for _ in 0..3 {
+      stubs = "--stubs {1 + rng.below(6)}"
+      expect_sound_table(County.draw(edit rng), edit rng, stubs)
+    }
   })
 }

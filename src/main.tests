@@ -298,14 +298,14 @@ fn output_for(county: County, options: Str) -> Text {
   outcome.stdout
 }
 
-fn rows_for(county: County, listing: Str) -> List<List<Text>> {
-  csv.rows(output_for(county, "--csv {listing}"), ',')[1..]
+fn rows_for(county: County, listing: Str, options: Str) -> List<List<Text>> {
+  csv.rows(output_for(county, "--csv {listing} {options}"), ',')[1..]
 }
 
 fn single_spaced(line: Str) -> Text { line.words().list().join(" ") }
 
 // The report has to say what the two listings do, and no more.
-fn expect_same_report(county: County, listed: [List<Text>], steps: [List<Text>]) {
+fn expect_same_report(county: County, listed: [List<Text>], steps: [List<Text>], options: Str) {
   var lines: List<Text> = ["County addresses"]
   kinds = ["agreeing", "uncovered", "claimed twice", "misrouted"]
   for kind in kinds { lines.push("{kind} {listed.count(row => row[2] == kind)}") }
@@ -325,7 +325,7 @@ fn expect_same_report(county: County, listed: [List<Text>], steps: [List<Text>])
     }
   }
 
-  printed = output_for(county, "").lines().filter(line => not line.is_empty())
+  printed = output_for(county, options).lines().filter(line => not line.is_empty())
   expect printed.map(
     line => single_spaced(if line.starts_with("Edit") { line.cut(':').0 } else { line })
   ) == lines.map(line => single_spaced(line))
@@ -357,12 +357,12 @@ fn expect_tidy_steps(county: County, steps: [List<Text>]) {
   }
 }
 
-fn expect_sound_output(county: County, edit rng: random.Rng) {
-  listed = rows_for(county, "addresses")
-  steps = rows_for(county, "edits")
+fn expect_sound_output(county: County, edit rng: random.Rng, options: Str = "") {
+  listed = rows_for(county, "addresses", options)
+  steps = rows_for(county, "edits", options)
   expect listed.map(row => number_in(row[0])) == List.filled_by(county.homes.size, at => at + 2)
   expect listed.map(row => row[2]) == county.verdicts()
-  expect_same_report(county, listed, steps)
+  expect_same_report(county, listed, steps, options)
 
   proposals = steps.group_by(step => step[0]).values()
   for proposal in proposals {
@@ -386,7 +386,7 @@ fn expect_sound_output(county: County, edit rng: random.Rng) {
     }
   }
 
-  expect rows_for(mended, "edits").is_empty()
+  expect rows_for(mended, "edits", options).is_empty()
 }
 
 test "the printed edits mend counties that have towns, aliases and several spellings" (seed: u64)
@@ -394,6 +394,16 @@ test "the printed edits mend counties that have towns, aliases and several spell
   with_files("", "", () => {
     var rng = random.new(seed)
     for _ in 0..3 { expect_sound_output(County.draw(edit rng), edit rng) }
+  })
+}
+
+test "and so do those with --stubs, which changes no verdict or count" (seed: u64) with scenarios {
+  with_files("", "", () => {
+    var rng = random.new(seed)
+    for _ in 0..3 {
+      options = "--stubs {1 + rng.below(6)}"
+      expect_sound_output(County.draw(edit rng), edit rng, options)
+    }
   })
 }
 
