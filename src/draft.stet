@@ -73,6 +73,9 @@ fn as_in_table(redrawn: Range, group: [Range]) -> Range {
 
 // Returns what should replace one group of the street's ranges. Rivals keep their stubs.
 fn split(group: [Range], ranges: [Range], wanted: [Point], stub_limit: Int) -> List<Range> {
+  claim routing.loses_no_number(group, result)
+  claim splits.moves_only_short_pieces(splits.redraw(group, wanted), result, wanted, stub_limit)
+
   pieces = splits.redraw(group, wanted)
   if stub_limit == 0 or pieces.size < 2 { return pieces }
   [row] = group else return pieces
@@ -91,6 +94,7 @@ fn street_edits(street: StreetId, ranges: [Range], wanted: [Point], stub_limit: 
   var redrawn = List<Range>(), owners = List<Int>()
   for owner, group in groups {
     invariant owners.size == redrawn.size
+    invariant own_their_numbers(groups[..owner], redrawn, owners)
 
     redrawn.append(split(group, ranges, wanted, stub_limit))
     owners.grow_to(redrawn.size, owner)

@@ -51,6 +51,8 @@ pub fn Range.covers(self, address: Address) -> Bool {
   @street == address.street and @has(address.number)
 }
 
+pub spec fn Range.has_its_ends(self) -> Bool { @has(@low) and @has(@high) }
+
 // Returns the part of this range that's from `low` to `high` on `side`, or none if that part has no
 // numbers. Both of its ends are numbers that it has.
 pub fn Range.part(self, low: Int, high: Int, side: Side) -> Range? {
@@ -63,7 +65,7 @@ pub fn Range.part(self, low: Int, high: Int, side: Side) -> Range? {
     piece.side == if side == :both { @side } else { side }
   }
 
-  claim if result is some(piece) { piece.origin == @origin }
+  claim if result is some(piece) { piece.origin == @origin and piece.has_its_ends() }
 
   if @side != :both and side != :both and @side != side { return none }
   shared_side = if side == :both { @side } else { side }
@@ -89,8 +91,21 @@ fn Range.last_number(self) -> Int {
 
 // Only the numbers on the range's side count.
 pub fn Range.number_count(self) -> Int {
+  claim result == range_list(@low, @high + 1).count(number => @has(number))
+
+  proof count_numbers_below(self, @high + 1)
   step = if @side == :both { 1 } else { 2 }
   (@last_number() - @first_number()) / step + 1
+}
+
+proof fn count_numbers_below(range: Range, end: Int) {
+  require range.low <= end <= range.high + 1
+  decreases end - range.low
+
+  claim range_list(range.low, end).count(number => range.has(number))
+    == if range.side == :both { end - range.low } else { (end + 1 - range.first_number()) / 2 }
+
+  if end > range.low { count_numbers_below(range, end - 1) }
 }
 
 // The two may be written differently, as odd 0-10 and odd 1-9 are.
@@ -106,6 +121,10 @@ pub fn Range.has_same_numbers(self, other: Range) -> Bool {
 
 pub spec fn has_number(ranges: [Range], number: Int) -> Bool {
   any range in ranges { range.has(number) }
+}
+
+pub spec fn sends_to(ranges: [Range], number: Int, center: Str) -> Bool {
+  any range in ranges { range.has(number) and range.center == center }
 }
 
 pub spec fn has_under_current_name(ranges: [Range], number: Int) -> Bool {

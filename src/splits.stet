@@ -1,7 +1,7 @@
 // Redraws one street's ranges, within the numbers that they already cover, so that each point has
 // just one range and the right center.
 import ./points { Point }
-import ./routing { Range, Side, has_number, has_under_current_name, loses_no_number }
+import ./routing { Range, Side, has_number, has_under_current_name, loses_no_number, sends_to }
 
 // Groups the ranges that claim an undisputed point together. A group is redrawn in one edit, so
 // that no edit relies on another being accepted.
@@ -35,6 +35,7 @@ fn needs_redrawing(group: [Range], point: Point) -> Bool {
 // Returns what should replace a group, which is the group itself if nothing is wrong with it.
 pub fn redraw(group: [Range], wanted: [Point]) -> List<Range> {
   claim loses_no_number(group, result)
+  claim result == group or every piece in result { piece.has_its_ends() }
 
   own = wanted.filter(point => group.any(range => range.has(point.number)))
   if not own.any(point => needs_redrawing(group, point)) { return group }
@@ -48,6 +49,7 @@ pub fn redraw(group: [Range], wanted: [Point]) -> List<Range> {
 
 fn redraw_side(group: [Range], wanted: [Point], side: Side) -> List<Range> {
   proved require side != :both or every range in group { range.side == :both }
+  claim every piece in result { piece.has_its_ends() }
   claim every number: Int {
     if side.has(number) and has_number(group, number) { has_number(result, number) }
   }
@@ -113,6 +115,7 @@ fn cut(range: Range, moves: [Stretch]) -> List<Range> {
   }
 
   claim every piece in result { piece.side == range.side and piece.origin == range.origin }
+  claim every piece in result { piece.has_its_ends() }
 
   var pieces = List<Range>(), next: Int = range.low
   for stretch in moves {
@@ -135,19 +138,52 @@ pub fn has_rival(row: Range, ranges: [Range], wanted: [Point]) -> Bool {
   wanted.any(point => row.has(point.number) and ranges.count(range => range.has(point.number)) > 1)
 }
 
+// The number is in a piece that has at most `limit` numbers, and none that the county lists.
+pub spec fn is_in_short_piece(number: Int, pieces: [Range], wanted: [Point], limit: Int) -> Bool {
+  any piece in pieces {
+    piece.has(number)
+      and piece.number_count() <= limit
+      and every point in wanted { not piece.has(point.number) }
+  }
+}
+
+// Every other number goes to just the centers that it did.
+pub spec fn moves_only_short_pieces(
+  before: [Range],
+  after: [Range],
+  wanted: [Point],
+  limit: Int,
+) -> Bool {
+  every number: Int {
+    every center: Text {
+      sends_to(after, number, center) == sends_to(before, number, center)
+        or is_in_short_piece(number, before, wanted, limit)
+    }
+  }
+}
+
 // `pieces` are what `row` was redrawn as. Each stub of up to `limit` numbers goes to the center of
 // the piece beside it, and joins that piece.
 pub fn move_stubs(row: Range, pieces: [Range], wanted: [Point], limit: Int) -> List<Range> {
-  var joined = List<Range>()
-  for side in Side.all {
-    joined.append(move_end_pieces(row, pieces.filter(piece => piece.side == side), wanted, limit))
-  }
+  proved require every piece in pieces { piece.has_its_ends() }
+  claim loses_no_number(pieces, result)
+  claim moves_only_short_pieces(pieces, result, wanted, limit)
 
-  joined
+  move_end_pieces(row, pieces.filter(piece => piece.side == :odd), wanted, limit)
+    + move_end_pieces(row, pieces.filter(piece => piece.side == :even), wanted, limit)
+    + move_end_pieces(row, pieces.filter(piece => piece.side == :both), wanted, limit)
 }
 
 // The pieces are one side's, in order.
 fn move_end_pieces(row: Range, pieces: [Range], wanted: [Point], limit: Int) -> List<Range> {
+  proved require every a in pieces {
+    every b in pieces { a.side == b.side }
+  }
+
+  proved require every piece in pieces { piece.has_its_ends() }
+  claim loses_no_number(pieces, result)
+  claim moves_only_short_pieces(pieces, result, wanted, limit)
+
   if pieces.size < 2 { return pieces }
 
   var moved = copy pieces
@@ -172,13 +208,27 @@ fn join_neighbors(take pieces: List<Range>) -> List<Range> {
     every b in pieces { a.side == b.side }
   }
 
+  proved require every piece in pieces { piece.has_its_ends() }
+  claim every range in result { range.has_its_ends() }
   claim loses_no_number(old pieces, result)
+  claim every number: Int {
+    every center: Text {
+      sends_to(result, number, center) == sends_to(old pieces, number, center)
+    }
+  }
 
   pieces.sort_by(piece => (piece.center[..], piece.low))
   spec sorted = pieces
   var joined = List<Range>()
   for at, piece in take pieces {
+    invariant every range in joined { range.has_its_ends() }
     invariant loses_no_number(sorted[..at], joined)
+    invariant every number: Int {
+      every center: Text {
+        sends_to(joined, number, center) == sends_to(sorted[..at], number, center)
+      }
+    }
+
     invariant if joined.last() is some(latest) {
       every later in at..sorted.size {
         latest.side == sorted[later].side
