@@ -71,3 +71,74 @@ README.md or NOTES.md allows each of these. I ran them all.
 - An empty table, a folder, the wrong file, a full disk, and piping the new table into the program.
 - Three million addresses took under 2 seconds. One street with 2,000 overlapping ranges and 40,000
   addresses took about 4.
+
+## 2027-01-08, at 8100b5a
+Two small bugs, neither of which misroutes a call, and more gaps. The code hasn't changed since the
+review above, so its bug is still open, and matters more than these.
+
+### Bug: one address can make the report over a thousand times larger
+A table that's exported from a map may have thousands of placeholder rows under one name. These files
+come to 260 KB:
+
+    (echo street,low,high,side,center
+     for s in $(seq 0 199) $(seq 0 199); do echo "S$s Rd,1,99,both,North"; done
+     yes Driveway,0,0,both,North | head -5000) > ranges.csv
+    (echo number,street,center
+     for s in $(seq 0 199); do seq -f "%g,S$s Rd,North" 40; done
+     echo 0,Driveway,North) > addresses.csv
+
+**The right answer** is a report of under 1 MB that a person can read. Without the last address, it's
+656 KB, and no line is over 78 columns. With it, `--csv addresses` says the same in under 1 MB.
+
+**The program** prints 876 MB, and takes 1.7 GB of memory. Each of the 8,000 other addresses that are
+claimed twice gets a line of over 100,000 columns, with its "fix" at the far end. With 160,000 such
+addresses and just 1,000 placeholder rows, it printed 3.5 GB, and took 6.8 GB and 11 seconds.
+
+### Bug: a new range is drafted where an extension can reach
+The rows are Mill Rd 1-99 odd North, 100-100 both North and 102-198 even Harbor. The county has
+105 Mill Rd for North.
+
+**The right answer** extends 1-99 odd to 1-105, as it does if the second row says `even`, which is the
+same number. NOTES.md only allows a new range "if no split or extension can reach" the address.
+
+**The program** adds `105-105 odd North`, and leaves 101 and 103 with no center. NOTES.md also says that
+the closer range is extended, and 100-100 both can't be, so the owner may prefer to reword the rule.
+
+### For the owner to decide
+These go on from the list above. I ran them all.
+
+10. **A trim can remove a center from a street.** With 1-100 North, 100-200 Harbor and 200-300 North, all
+    for both sides, and just 100 and 200 listed, for North, the edit leaves `1-300 both North`. Harbor
+    loses 101-199, where no address is wrong. Here the stretch does lie between two wrongly claimed
+    addresses, so settle this along with the first review's bug.
+11. **Any text in the county's `center` becomes a center,** and not just a cell that's cut off, as in 8.
+    With 1-999 both North, and `NULL` at 11 and 901, `--apply` sends 11-901 to "NULL" and exits with 0.
+    If the table says 041 and a spreadsheet has made the county's 41, that stretch is drafted for "41".
+12. **A mistyped town in an alias is passed over, and can give a false pass.** Take Main St to N Main St
+    for every town, with an exemption for "Ashe" that was meant for Ash. Then 5 N Main St in Ash agrees
+    by Main St's row, and the exit code is 0. Nothing says that neither file has an Ashe.
+13. **A split can give numbers a second center without `--stubs`,** as a stub does in 4. With 1-999 and
+    400-500, both North, and 11 and 901 for Harbor, the new table has 400-500 under North and Harbor.
+    It exits with 0, and so does a later check.
+14. **An added row's ESN can be empty, or another town's, with no warning.** If Harbor's only row has no
+    ESN, a piece that moves to Harbor gets none, and isn't named as left blank. If that row is in Birch
+    with ESN 052, a piece in Ash gets 052.
+15. **The table's own `North Loop` and `N Loop` are two streets,** by the rule for lettered names. With
+    North Loop 1-99 North and N Loop 100-199 Harbor, 150 North Loop for North is called uncovered, and
+    the edit extends North's row to 150, over Harbor's.
+16. **A spreadsheet may spoil a review that nobody changed.** `--csv edits` has no byte-order mark, and
+    doesn't protect a center such as 041. If Peña Rd comes back as `PeÃ±a Rd`, or 041 as 41, `--apply`
+    refuses it and says to list the edits again, which won't help. I had no spreadsheet, so I made those
+    changes myself, following what `stet doc csv.Writer.for_people` says of Excel.
+
+### What else I tried, and found right
+- About 100,000 damaged tables, lists and alias files, with stray quotes, invisible characters, formula
+  signs and cut ends. None caused a panic. For the 47,000 that weren't refused, every edit applied, and
+  the new table gave the same counts again and needed no more edits.
+- 60,000 random streets, with and without `--stubs`, including rows of one number or none. No disputed
+  number changed centers, and no edit removed a row and added it back. Shuffling the rows and doubling
+  the county's list changed the result on 54. In those that I read, two ranges tied to be extended.
+- Files through a link, a slow pipe and standard input, a closed standard output, and a slow or full
+  standard error. All of a million bad rows, 100,000 blank cells and 400 unlisted columns were named.
+- Odd apostrophes, accents, fractions and initials in names, and odd house numbers. A lone CR is refused,
+  except inside quotes, where it doesn't count as a line break.
