@@ -1,0 +1,106 @@
+// These tests run the real main on tables whose rows overlap, on a simulated machine.
+import server/scenarios { CommandResult, run_command }
+import ./main
+
+// The texts are the files' rows, and the list's, without their headings.
+fn expect_edits(ranges: Str, addresses: Str, steps: Str) {
+  table_file = "street,low,high,side,center\n{ranges}\n"
+  county_file = "number,street,center\n{addresses}\n"
+  stdout = "edit,action,line,street,town,low,high,side,center,accept\n{steps}\n"
+  scenarios.run(main.main, autostart: false, files: [("r", table_file), ("a", county_file)], () => {
+    expect run_command("r a --csv edits") == CommandResult { exit_code: 1, stdout }
+  })
+}
+
+test "a trim leaves a center the road between two addresses that it shares" with scenarios {
+  ranges = """
+    Mill Rd,1,100,both,North
+    Mill Rd,100,200,both,Harbor
+    Mill Rd,200,300,both,North
+    Oak St,1,120,both,North
+    Oak St,100,299,both,Harbor
+    """
+
+  addresses = """
+    100,Mill Rd,North
+    200,Mill Rd,North
+    81,Oak St,Harbor
+    92,Oak St,Harbor
+    111,Oak St,Harbor
+    """
+
+  steps = """
+    1,keep,2,Mill Rd,,1,100,both,North,
+    1,remove,3,Mill Rd,,100,200,both,Harbor,
+    1,keep,4,Mill Rd,,200,300,both,North,
+    1,add,,Mill Rd,,101,199,both,Harbor,
+    2,remove,5,Oak St,,1,120,both,North,
+    2,remove,6,Oak St,,100,299,both,Harbor,
+    2,add,,Oak St,,1,80,both,North,
+    2,add,,Oak St,,81,299,both,Harbor,
+    """
+
+  expect_edits(ranges, addresses, steps)
+}
+
+test "and the road between two addresses that agree" with scenarios {
+  ranges = """
+    Mill Rd,1,100,both,North
+    Mill Rd,100,200,both,Harbor
+    Mill Rd,200,300,both,North
+    Mill Rd,300,398,even,North
+    """
+
+  addresses = """
+    11,Mill Rd,North
+    100,Mill Rd,Harbor
+    200,Mill Rd,Harbor
+    251,Mill Rd,North
+    300,Mill Rd,North
+    """
+
+  steps = """
+    1,remove,2,Mill Rd,,1,100,both,North,
+    1,remove,3,Mill Rd,,100,200,both,Harbor,
+    1,remove,4,Mill Rd,,200,300,both,North,
+    1,remove,5,Mill Rd,,300,398,even,North,
+    1,add,,Mill Rd,,1,99,odd,North,
+    1,add,,Mill Rd,,101,199,odd,Harbor,
+    1,add,,Mill Rd,,201,299,odd,North,
+    1,add,,Mill Rd,,2,98,even,North,
+    1,add,,Mill Rd,,100,200,even,Harbor,
+    1,add,,Mill Rd,,202,398,even,North,
+    """
+
+  expect_edits(ranges, addresses, steps)
+}
+
+test "a split doesn't reach back to an address that agrees" with scenarios {
+  ranges = """
+    Mill Rd,1,100,both,North
+    Mill Rd,100,200,both,Harbor
+    """
+
+  addresses = """
+    11,Mill Rd,North
+    100,Mill Rd,Harbor
+    191,Mill Rd,North
+    192,Mill Rd,Harbor
+    193,Mill Rd,North
+    194,Mill Rd,Harbor
+    195,Mill Rd,North
+    """
+
+  steps = """
+    1,remove,2,Mill Rd,,1,100,both,North,
+    1,remove,3,Mill Rd,,100,200,both,Harbor,
+    1,add,,Mill Rd,,1,99,odd,North,
+    1,add,,Mill Rd,,101,189,odd,Harbor,
+    1,add,,Mill Rd,,191,195,odd,North,
+    1,add,,Mill Rd,,197,199,odd,Harbor,
+    1,add,,Mill Rd,,2,98,even,North,
+    1,add,,Mill Rd,,100,200,even,Harbor,
+    """
+
+  expect_edits(ranges, addresses, steps)
+}
