@@ -108,6 +108,47 @@ fn expect_moved_stubs(
   all_stubs
 }
 
+// Returns the addresses that are next below a number on one side, and those that are next above.
+fn neighbors_of(addresses: [Address], street: Int, side: Side, number: Int) -> List<Address> {
+  on_side = range(side, 0, last_number, "any", street)
+  homes = addresses.filter(home => not centers_for([on_side], home.street, home.number).is_empty())
+  below = homes.map(home => home.number).filter(it => it < number).max() else return []
+  above = homes.map(home => home.number).filter(it => it > number).min() else return []
+  homes.filter(home => home.number == below or home.number == above)
+}
+
+// A center that didn't claim the numbers between these addresses may take them.
+fn may_take_between(ranges: [Range], neighbors: [Address], center: Str) -> Bool {
+  routed = neighbors.map(home => centers_for(ranges, home.street, home.number))
+  neighbors.all(home => home.center == center)
+    and not routed.any(centers => centers.size > 0 and centers.all(it => it == center))
+    and routed.any(centers => not centers.has(center))
+}
+
+// Between two of an edit's addresses that have one center, that center alone gets the numbers that
+// it claimed or may take. The rest keep the centers that they had.
+fn expect_whole_stretches(proposal: Edit, ranges: [Range], addresses: [Address]) {
+  street = proposal.street
+  for piece in proposal.added {
+    for number in 0..=last_number {
+      was = Set.of(centers_for(proposal.removed, street, number))
+      if was.is_empty() or centers_for([piece], street, number).is_empty() { continue }
+      if addresses.any(home => home.street == street and home.number == number) { continue }
+
+      neighbors = neighbors_of(addresses, street, piece.side, number)
+      center = neighbors.first()?.center else continue
+      is_stretch = neighbors.all(home => {
+        home.center == center and not centers_for(proposal.removed, street, home.number).is_empty()
+      })
+
+      if not is_stretch { continue }
+      moves = was.has(center) or may_take_between(ranges, neighbors, center)
+      expect Set.of(centers_for(proposal.added, street, number))
+        == if moves { Set.of([center]) } else { was }
+    }
+  }
+}
+
 fn expect_no_harm(before: [Range], after: [Range], addresses: [Address], stubs: [Stub]) {
   for home in addresses {
     was = centers_for(before, home.street, home.number)
@@ -126,16 +167,17 @@ fn expect_no_harm(before: [Range], after: [Range], addresses: [Address], stubs: 
       now = centers_for(after, street, number)
       expect min(was.size, 1) <= now.size <= max(was.size, 1)
 
-      // A number that had a center only gets a new one if the county wants that on both sides of
-      // it, or it's in a short stub.
-      for center in now {
-        if was.is_empty() or was.has(center) { continue }
-        if stubs.any(it => it.street == street and it.center == center and it.numbers.has(number)) {
-          continue
-        }
+      // An unlisted number that had a center only gets a new one between two addresses that call
+      // for it, or in a short stub.
+      if was.is_empty() or addresses.any(home => home.street == street and home.number == number) {
+        continue
+      }
 
-        homes = addresses.filter(home => home.street == street and home.center == center)
-        expect homes.any(home => home.number <= number) and homes.any(home => home.number >= number)
+      for row in after {
+        [center] = centers_for([row], street, number) else continue
+        expect was.has(center)
+          or may_take_between(before, neighbors_of(addresses, street, row.side, number), center)
+          or stubs.any(it => it.street == street and it.center == center and it.numbers.has(number))
       }
     }
   }
@@ -169,7 +211,10 @@ fn expect_sound_draft(ranges: [Range], addresses: [Address], choice: u64, stub_l
     expect_no_harm(ranges, after, addresses, stubs)
   }
 
-  for proposal in draft.edits { expect_nothing_added_back(proposal) }
+  for proposal in draft.edits {
+    expect_nothing_added_back(proposal)
+    expect_whole_stretches(proposal, ranges, addresses)
+  }
 
   var useful = Set<Int>()
   for at, home in addresses {
@@ -256,6 +301,31 @@ test "short stubs move, and do no harm, in thinly settled towns" {
     }
 
     expect_sound_draft(ranges, addresses, u64(town), stub_limit: 1 + rng.below(8))
+  }
+}
+
+// These have homes at the ends of rows, which is where rows overlap, and few others.
+test "unlisted numbers only move as they may, in towns whose rows run into each other" {
+  var rng = random.new(3)
+  for town in 0..2000 {
+    var ranges = List<Range>(), addresses = List<Address>(), low = rng.below(4)
+    has_sides = rng.below(2) == 0
+    for _ in 0..2 + rng.below(5) {
+      high = min(low + 2 + rng.below(10), last_number)
+      side = if has_sides { Side.all[rng.below(3)] } else { :both }
+      ranges.push(range(side, low, high, Center.all[rng.below(2)].name))
+      low = if rng.below(4) == 0 { rng.below(last_number) } else { high - rng.below(2) }
+    }
+
+    var center = Center.a
+    for number in 0..=last_number {
+      is_end = ranges.any(row => row.low == number or row.high == number)
+      if rng.below(if is_end { 2 } else { 10 }) > 0 { continue }
+      if rng.below(4) == 0 { center = Center.all[rng.below(3)] }
+      addresses.push(address(number, center.name))
+    }
+
+    expect_sound_draft(ranges, addresses, u64(town), stub_limit: rng.below(2) * rng.below(8))
   }
 }
 
