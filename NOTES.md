@@ -23,6 +23,9 @@
     still goes to its center.
 12. With `--stubs N`, a stub of more than N numbers keeps its center.
 13. `--stubs` never changes a verdict or a count for the table that I gave.
+14. An unlisted number that had a center only gets a new one in a short stub, or between two neighboring
+    addresses (on one side, if the sides are redrawn apart). The county has to give both to that center,
+    neither can be right already, and at least one has to be in none of that center's ranges.
 
 ## Other rules
 - Each row of the county's list counts as an address, even if it repeats another. A row of blank
@@ -50,8 +53,11 @@
   name's current name there, and needs the other files to have towns.
 - Every line that's in a chain of aliases is named, with a line that it's chained to. Two aliases for
   every town are a chain even if each town in the files overrides one of them.
-- A split moves the stretch from the first wrong address to the last. It only takes a stub too if
-  `--stubs` says so, because the stub may serve homes that the list lacks.
+- A split moves the stretch from the first wrong address to the last, as far as rule 14 allows. It only
+  takes a stub too if `--stubs` says so, because the stub may serve homes that the list lacks.
+- Every address on the street counts as a neighbor for rule 14, even if the edit has no row for it.
+- Between two addresses for one center, numbers that it has in the edit's rows go to it alone, even if
+  rule 14 leaves the numbers around them as they were.
 - Whether a row for both sides is redrawn as odd and even ranges is decided before any stub moves. Each
   side then has its own stubs, and the two sides aren't joined again.
 - Stubs move before extensions are drafted. So the joined range can be extended, and an address beyond

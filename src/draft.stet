@@ -74,9 +74,14 @@ fn as_in_table(redrawn: Range, group: [Range]) -> Range {
 // Returns what should replace one group of the street's ranges. Rivals keep their stubs.
 fn split(group: [Range], ranges: [Range], wanted: [Point], stub_limit: Int) -> List<Range> {
   claim routing.loses_no_number(group, result)
-  claim splits.moves_only_short_pieces(splits.redraw(group, wanted), result, wanted, stub_limit)
+  claim splits.moves_only_short_pieces(
+    splits.redraw(group, ranges, wanted),
+    result,
+    wanted,
+    stub_limit,
+  )
 
-  pieces = splits.redraw(group, wanted)
+  pieces = splits.redraw(group, ranges, wanted)
   if stub_limit == 0 or pieces.size < 2 { return pieces }
   [row] = group else return pieces
   if splits.has_rival(row, ranges, wanted) { return pieces }

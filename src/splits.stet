@@ -2,6 +2,7 @@
 // just one range and the right center.
 import ./points { Point }
 import ./routing { Range, Side, has_number, has_under_current_name, loses_no_number, sends_to }
+import ./stretches { Stretch }
 
 // Groups the ranges that claim an undisputed point together. A group is redrawn in one edit, so
 // that no edit relies on another being accepted.
@@ -32,8 +33,9 @@ fn needs_redrawing(group: [Range], point: Point) -> Bool {
     or group.any(range => range.has(point.number) and range.center != center)
 }
 
-// Returns what should replace a group, which is the group itself if nothing is wrong with it.
-pub fn redraw(group: [Range], wanted: [Point]) -> List<Range> {
+// Returns what should replace a group of the street's ranges, which is the group itself if nothing
+// is wrong with it.
+pub fn redraw(group: [Range], ranges: [Range], wanted: [Point]) -> List<Range> {
   claim loses_no_number(group, result)
   claim result == group or every piece in result { piece.has_its_ends() }
 
@@ -41,13 +43,27 @@ pub fn redraw(group: [Range], wanted: [Point]) -> List<Range> {
   if not own.any(point => needs_redrawing(group, point)) { return group }
 
   // Where a boundary runs down the middle of a road, taking each side alone needs fewer ranges.
-  by_side = redraw_side(group, own, :odd) + redraw_side(group, own, :even)
+  by_side = redraw_side(group, moves_on(:odd, group, own, ranges, wanted), :odd)
+    + redraw_side(group, moves_on(:even, group, own, ranges, wanted), :even)
   if group.any(range => range.side != :both) { return by_side }
-  together = redraw_side(group, own, :both)
+  together = redraw_side(group, moves_on(:both, group, own, ranges, wanted), :both)
   if together.size <= by_side.size { together } else { by_side }
 }
 
-fn redraw_side(group: [Range], wanted: [Point], side: Side) -> List<Range> {
+// Returns what a group's centers are to get on one side, in order. `own` has the group's points.
+fn moves_on(
+  side: Side,
+  group: [Range],
+  own: [Point],
+  ranges: [Range],
+  wanted: [Point],
+) -> List<Stretch> {
+  on_side = group.filter_map(range => range.part(range.low, range.high, side))
+  run_stretches(on_side, own.filter(point => side.has(point.number)))
+    .flat_map(stretch => stretch.justified_parts(side, on_side, ranges, wanted))
+}
+
+fn redraw_side(group: [Range], moves: [Stretch], side: Side) -> List<Range> {
   proved require side != :both or every range in group { range.side == :both }
   claim every piece in result { piece.has_its_ends() }
   claim every number: Int {
@@ -61,12 +77,8 @@ fn redraw_side(group: [Range], wanted: [Point], side: Side) -> List<Range> {
   }
 
   ranges = group.filter_map(range => range.part(range.low, range.high, side))
-  moves = stretches(ranges, wanted.filter(point => side.has(point.number)))
   join_neighbors(ranges.flat_map(range => cut(range, moves)))
 }
-
-// Numbers that are to go to one center and no other.
-data Stretch { low: Int, high: Int, center: Text }
 
 // Returns the numbers that a run of points with one center may take. Those are its own, and any on
 // either side that the same center already claims, so that an overlap ends at one boundary.
@@ -85,7 +97,7 @@ fn reach(ranges: [Range], run: [Point]) -> (Int, Int) {
 
 // Returns a stretch for each run of points with one center. They're in order, and don't overlap
 // each other or a disputed point.
-fn stretches(ranges: [Range], wanted: [Point]) -> List<Stretch> {
+fn run_stretches(ranges: [Range], wanted: [Point]) -> List<Stretch> {
   runs = wanted.chunks_by(point => point.center)
   var found = List<Stretch>(), first_free = 0
   for at, run in runs {

@@ -1,7 +1,7 @@
 import ./samples { range }
 
 fn redrawn(group: [Range], rows: [(Int, Str)]) -> Text {
-  samples.show(redraw(group, samples.wanted(rows)))
+  samples.show(redraw(group, group, samples.wanted(rows)))
 }
 
 test "a range that's right is left as it was written" {
@@ -28,6 +28,35 @@ test "an overlap ends at one boundary, which is the table's own if it can be" {
   expect redrawn(rivals, [(92, "A"), (96, "B")]) == "both 1-95 A, both 96-200 B"
   expect redrawn(rivals, [(50, "A"), (96, "B")]) == "both 1-89 A, both 90-200 B"
   expect redrawn(rivals, [(95, "A")]) == "both 1-100 A, both 101-200 B"
+}
+
+test "the road between two addresses only passes to a center that lacks one, if neither is right" {
+  rivals = [range(:odd, 1, 21, "A"), range(:odd, 21, 41, "B"), range(:odd, 41, 61, "A")]
+  expect redrawn(rivals, [(11, "A"), (21, "A"), (41, "A")])
+    == "odd 1-21 A, odd 23-39 B, odd 41-61 A"
+  expect redrawn(rivals, [(21, "A"), (31, "A"), (41, "A")]) == "odd 1-61 A"
+  expect redrawn(rivals, [(11, "A"), (31, "A"), (41, "A")])
+    == "odd 1-21 A, odd 23-29 B, odd 31-61 A"
+}
+
+test "an overlap is settled even where the road around it keeps its center" {
+  rivals = [
+    range(:both, 1, 10, "A"),
+    range(:both, 10, 50, "B"),
+    range(:both, 50, 60, "A"),
+    range(:both, 25, 35, "A"),
+  ]
+
+  expect redrawn(rivals, [(10, "A"), (50, "A")])
+    == "both 1-10 A, both 11-24 B, both 25-35 A, both 36-49 B, both 50-60 A"
+}
+
+test "an address comes between two others even if the edit has no row for it" {
+  rivals = [range(:odd, 1, 9, "A"), range(:odd, 21, 29, "A")]
+  expect redrawn(rivals, [(5, "B"), (15, "B"), (25, "B")])
+    == "odd 1-3 A, odd 5-9 B, odd 21-25 B, odd 27-29 A"
+  expect redrawn(rivals, [(5, "B"), (15, "A"), (25, "B")])
+    == "odd 1-3 A, odd 5-5 B, odd 7-9 A, odd 21-23 A, odd 25-25 B, odd 27-29 A"
 }
 
 test "a range inside another is cut out of it, and a repeated one is dropped" {
@@ -62,7 +91,7 @@ test "ranges are rivals if a chain of listed numbers links them" {
 
 fn without_stubs(row: Range, rows: [(Int, Str)], limit: Int) -> Text {
   wanted = samples.wanted(rows)
-  samples.show(move_stubs(row, redraw([row], wanted), wanted, limit))
+  samples.show(move_stubs(row, redraw([row], [row], wanted), wanted, limit))
 }
 
 test "each stub goes if it's short enough, counting the numbers on its side" {
