@@ -3,12 +3,12 @@ import server/scenarios { CommandResult, run_command }
 import ./main
 
 // The texts are the files' rows, and the list's, without their headings.
-fn expect_edits(ranges: Str, addresses: Str, steps: Str) {
+fn expect_edits(ranges: Str, addresses: Str, steps: Str, options: Str = "") {
   table_file = "street,low,high,side,center\n{ranges}\n"
   county_file = "number,street,center\n{addresses}\n"
   stdout = "edit,action,line,street,town,low,high,side,center,accept\n{steps}\n"
   scenarios.run(main.main, autostart: false, files: [("r", table_file), ("a", county_file)], () => {
-    expect run_command("r a --csv edits") == CommandResult { exit_code: 1, stdout }
+    expect run_command("r a --csv edits {options}") == CommandResult { exit_code: 1, stdout }
   })
 }
 
@@ -103,4 +103,50 @@ test "a split doesn't reach back to an address that agrees" with scenarios {
     """
 
   expect_edits(ranges, addresses, steps)
+}
+
+test "a split goes around a row that has the same numbers for the same center" with scenarios {
+  ranges = """
+    Mill Rd,1,999,both,North
+    Mill Rd,400,500,both,North
+    Pier Rd,1,99,both,Harbor
+    """
+
+  steps = """
+    1,remove,2,Mill Rd,,1,999,both,North,
+    1,add,,Mill Rd,,1,10,both,North,
+    1,add,,Mill Rd,,11,399,both,Harbor,
+    1,add,,Mill Rd,,400,500,both,North,
+    1,add,,Mill Rd,,501,901,both,Harbor,
+    1,add,,Mill Rd,,902,999,both,North,
+    """
+
+  expect_edits(ranges, "11,Mill Rd,Harbor\n901,Mill Rd,Harbor", steps)
+}
+
+test "a stub stays whole if another row has some of it, unless that's for another center"
+    with scenarios {
+  ranges = """
+    Mill Rd,101,299,odd,North
+    Mill Rd,295,399,odd,North
+    Oak St,101,299,odd,North
+    Oak St,295,399,odd,Harbor
+    """
+
+  addresses = """
+    105,Mill Rd,Harbor
+    291,Mill Rd,Harbor
+    105,Oak St,Harbor
+    291,Oak St,Harbor
+    """
+
+  steps = """
+    1,remove,2,Mill Rd,,101,299,odd,North,
+    1,add,,Mill Rd,,101,291,odd,Harbor,
+    1,add,,Mill Rd,,293,299,odd,North,
+    2,remove,4,Oak St,,101,299,odd,North,
+    2,add,,Oak St,,101,299,odd,Harbor,
+    """
+
+  expect_edits(ranges, addresses, steps, "--stubs 4")
 }
