@@ -43,6 +43,12 @@ fn Draft.in_place_of(self, row: Range) -> List<Range> {
   @edits.first_where(proposal => proposal.removed.has(row))?.added else [row]
 }
 
+// The number has one center, and is in some row of the table besides those that are `edited`.
+fn is_held_elsewhere(ranges: [Range], edited: [Range], street: Int, number: Int) -> Bool {
+  centers = centers_for(ranges, street, number)
+  Set.of(centers).size == 1 and centers.size > centers_for(edited, street, number).size
+}
+
 // A stub that should move, and the center that it should go to.
 data Stub { street: Int, numbers: List<Int>, center: Text }
 
@@ -71,7 +77,9 @@ fn short_stubs(
       numbers = runs[end].map(it => it.0)
       if runs[end][0].1 == row.center
           and numbers.size <= limit
-          and not numbers.any(it => listed.has(it)) {
+          and not numbers.any(
+            it => listed.has(it) or is_held_elsewhere(ranges, [row], row.street, it)
+          ) {
         stubs.push(Stub { street: row.street, numbers, center: runs[neighbor][0].1 })
       }
     }
@@ -126,7 +134,7 @@ fn may_take_between(ranges: [Range], neighbors: [Address], center: Str) -> Bool 
 }
 
 // Between two of an edit's addresses that have one center, that center alone gets the numbers that
-// it claimed or may take. The rest keep the centers that they had.
+// it claimed or may take, unless they're held elsewhere. The rest keep the centers that they had.
 fn expect_whole_stretches(proposal: Edit, ranges: [Range], addresses: [Address]) {
   street = proposal.street
   for piece in proposal.added {
@@ -142,7 +150,8 @@ fn expect_whole_stretches(proposal: Edit, ranges: [Range], addresses: [Address])
       })
 
       if not is_stretch { continue }
-      moves = was.has(center) or may_take_between(ranges, neighbors, center)
+      moves = (was.has(center) or may_take_between(ranges, neighbors, center))
+        and not is_held_elsewhere(ranges, proposal.removed, street, number)
       expect Set.of(centers_for(proposal.added, street, number))
         == if moves { Set.of([center]) } else { was }
     }
@@ -166,6 +175,7 @@ fn expect_no_harm(before: [Range], after: [Range], addresses: [Address], stubs: 
       was = centers_for(before, street, number)
       now = centers_for(after, street, number)
       expect min(was.size, 1) <= now.size <= max(was.size, 1)
+      if Set.of(was).size == 1 { expect Set.of(now).size == 1 }
 
       // An unlisted number that had a center only gets a new one between two addresses that call
       // for it, or in a short stub.

@@ -335,7 +335,11 @@ fn expect_same_report(county: County, listed: [List<Text>], steps: [List<Text>],
 fn expect_safe_choice(county: County, listed: [List<Text>], accepted: [List<Text>]) {
   edited = county.following(accepted)
   (before, after) = (county.calls(), edited.calls())
-  for place, _ in before { expect after.has(place) }
+  for place, centers in before {
+    expect after.has(place)
+    if Set.of(centers).size == 1 { expect Set.of(after[place]).size == 1 }
+  }
+
   by_current_name = edited.calls_by_current_name()
   for place, _ in county.calls_by_current_name() { expect by_current_name.has(place) }
   for at, home in county.homes {
