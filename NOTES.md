@@ -26,6 +26,7 @@
 14. An unlisted number that had a center only gets a new one in a short stub, or between two neighboring
     addresses (on one side, if the sides are redrawn apart). The county has to give both to that center,
     neither can be right already, and at least one has to be in none of that center's ranges.
+15. Whichever edits I accept, no house number that had one center has two.
 
 ## Other rules
 - Each row of the county's list counts as an address, even if it repeats another. A row of blank
@@ -53,17 +54,21 @@
   name's current name there, and needs the other files to have towns.
 - Every line that's in a chain of aliases is named, with a line that it's chained to. Two aliases for
   every town are a chain even if each town in the files overrides one of them.
-- A split moves the stretch from the first wrong address to the last, as far as rule 14 allows. It only
-  takes a stub too if `--stubs` says so, because the stub may serve homes that the list lacks.
+- A split moves the stretch from the first wrong address to the last, as far as rules 14 and 15 allow.
+  It only takes a stub too if `--stubs` says so, because the stub may serve homes that the list lacks.
 - Every address on the street counts as a neighbor for rule 14, even if the edit has no row for it.
 - Between two addresses for one center, numbers that it has in the edit's rows go to it alone, even if
   rule 14 leaves the numbers around them as they were.
+- A number with one center keeps it if a row outside the edit has that number too, and a stub that holds
+  such a number stays whole. A number that has two centers already can move, even if that gives it a third.
+- If a moved stretch meets several such numbers on just one side, as in another row for the odd ones, its
+  rows are redrawn as odd and even ranges. Each side then moves only between its own addresses.
 - Whether a row for both sides is redrawn as odd and even ranges is decided before any stub moves. Each
   side then has its own stubs, and the two sides aren't joined again.
 - Stubs move before extensions are drafted. So the joined range can be extended, and an address beyond
   it that's for the stub's old center may need a new range.
 - A row keeps its stubs if another row claims one of its addresses too, even one that's left for a
-  person. An overlap where the county has no address doesn't hold a stub back.
+  person. An overlap with another center's row, where the county has no address, doesn't hold a stub back.
 - An edit that fixes a misrouted address is headed "split", even if its whole row moves.
 - The N of `--stubs` is written in digits alone, and can be as large as I like.
 - If the county gives one house number two centers, as for 12A and 12B, edits leave that number's

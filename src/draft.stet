@@ -4,6 +4,7 @@ import ./extensions
 import ./points { Point }
 import ./routing { Address, Range, RoutingTable, StreetId, Verdict }
 import ./splits
+import ./stretches
 
 pub type Remedy =
   | fixed_by(Size)  // This is a position in the draft's edits.
@@ -85,7 +86,7 @@ fn split(group: [Range], ranges: [Range], wanted: [Point], stub_limit: Int) -> L
   if stub_limit == 0 or pieces.size < 2 { return pieces }
   [row] = group else return pieces
   if splits.has_rival(row, ranges, wanted) { return pieces }
-  splits.move_stubs(row, pieces, wanted, stub_limit)
+  splits.move_stubs(row, pieces, wanted, stretches.held_ranges(group, ranges), stub_limit)
 }
 
 // Returns an edit for each group of ranges that changes, and one more for any new ranges. No range

@@ -42,11 +42,15 @@ pub fn redraw(group: [Range], ranges: [Range], wanted: [Point]) -> List<Range> {
   own = wanted.filter(point => group.any(range => range.has(point.number)))
   if not own.any(point => needs_redrawing(group, point)) { return group }
 
-  // Where a boundary runs down the middle of a road, taking each side alone needs fewer ranges.
-  by_side = redraw_side(group, moves_on(:odd, group, own, ranges, wanted), :odd)
-    + redraw_side(group, moves_on(:even, group, own, ranges, wanted), :even)
+  held = stretches.held_ranges(group, ranges)
+  by_side = redraw_side(group, moves_on(:odd, group, own, ranges, wanted), held, :odd)
+    + redraw_side(group, moves_on(:even, group, own, ranges, wanted), held, :even)
   if group.any(range => range.side != :both) { return by_side }
-  together = redraw_side(group, moves_on(:both, group, own, ranges, wanted), :both)
+  moves = moves_on(:both, group, own, ranges, wanted)
+  if moves.any(stretch => stretch.is_held_on_one_side(held)) { return by_side }
+
+  // Where a boundary runs down the middle of a road, taking each side alone needs fewer ranges.
+  together = redraw_side(group, moves, held, :both)
   if together.size <= by_side.size { together } else { by_side }
 }
 
@@ -63,7 +67,7 @@ fn moves_on(
     .flat_map(stretch => stretch.justified_parts(side, on_side, ranges, wanted))
 }
 
-fn redraw_side(group: [Range], moves: [Stretch], side: Side) -> List<Range> {
+fn redraw_side(group: [Range], moves: [Stretch], held: [Range], side: Side) -> List<Range> {
   proved require side != :both or every range in group { range.side == :both }
   claim every piece in result { piece.has_its_ends() }
   claim every number: Int {
@@ -77,7 +81,8 @@ fn redraw_side(group: [Range], moves: [Stretch], side: Side) -> List<Range> {
   }
 
   ranges = group.filter_map(range => range.part(range.low, range.high, side))
-  join_neighbors(ranges.flat_map(range => cut(range, moves)))
+  free = moves.flat_map(stretch => stretch.free_parts(held, side))
+  join_neighbors(ranges.flat_map(range => cut(range, free)))
 }
 
 // Returns the numbers that a run of points with one center may take. Those are its own, and any on
@@ -175,19 +180,31 @@ pub spec fn moves_only_short_pieces(
 }
 
 // `pieces` are what `row` was redrawn as. Each stub of up to `limit` numbers goes to the center of
-// the piece beside it, and joins that piece.
-pub fn move_stubs(row: Range, pieces: [Range], wanted: [Point], limit: Int) -> List<Range> {
+// the piece beside it, and joins that piece, unless some of it is `held`.
+pub fn move_stubs(
+  row: Range,
+  pieces: [Range],
+  wanted: [Point],
+  held: [Range],
+  limit: Int,
+) -> List<Range> {
   proved require every piece in pieces { piece.has_its_ends() }
   claim loses_no_number(pieces, result)
   claim moves_only_short_pieces(pieces, result, wanted, limit)
 
-  move_end_pieces(row, pieces.filter(piece => piece.side == :odd), wanted, limit)
-    + move_end_pieces(row, pieces.filter(piece => piece.side == :even), wanted, limit)
-    + move_end_pieces(row, pieces.filter(piece => piece.side == :both), wanted, limit)
+  move_end_pieces(row, pieces.filter(piece => piece.side == :odd), wanted, held, limit)
+    + move_end_pieces(row, pieces.filter(piece => piece.side == :even), wanted, held, limit)
+    + move_end_pieces(row, pieces.filter(piece => piece.side == :both), wanted, held, limit)
 }
 
 // The pieces are one side's, in order.
-fn move_end_pieces(row: Range, pieces: [Range], wanted: [Point], limit: Int) -> List<Range> {
+fn move_end_pieces(
+  row: Range,
+  pieces: [Range],
+  wanted: [Point],
+  held: [Range],
+  limit: Int,
+) -> List<Range> {
   proved require every a in pieces {
     every b in pieces { a.side == b.side }
   }
@@ -200,17 +217,21 @@ fn move_end_pieces(row: Range, pieces: [Range], wanted: [Point], limit: Int) -> 
 
   var moved = copy pieces
   last = pieces.size - 1
-  if may_move(pieces[0], row, wanted, limit) { moved[0].center = pieces[1].center }
-  if may_move(pieces[last], row, wanted, limit) { moved[last].center = pieces[last - 1].center }
+  if may_move(pieces[0], row, wanted, held, limit) { moved[0].center = pieces[1].center }
+  if may_move(pieces[last], row, wanted, held, limit) {
+    moved[last].center = pieces[last - 1].center
+  }
+
   join_neighbors(moved)
 }
 
 // A point in a piece that kept the row's center is either right already or disputed. No edit may
 // change its center, so it holds the whole piece back.
-fn may_move(piece: Range, row: Range, wanted: [Point], limit: Int) -> Bool {
+fn may_move(piece: Range, row: Range, wanted: [Point], held: [Range], limit: Int) -> Bool {
   piece.center == row.center
     and piece.number_count() <= limit
     and not wanted.any(point => piece.has(point.number))
+    and not held.any(range => piece.overlaps(range))
 }
 
 // Joins pieces that have one center, if they overlap or touch. They're all on the same side. The

@@ -1,7 +1,8 @@
 import ./samples { range }
 
-fn redrawn(group: [Range], rows: [(Int, Str)]) -> Text {
-  samples.show(redraw(group, group, samples.wanted(rows)))
+// `others` are the street's ranges that aren't in the group.
+fn redrawn(group: [Range], rows: [(Int, Str)], others: [Range] = []) -> Text {
+  samples.show(redraw(group, group + others, samples.wanted(rows)))
 }
 
 test "a range that's right is left as it was written" {
@@ -66,6 +67,28 @@ test "a range inside another is cut out of it, and a repeated one is dropped" {
   expect redrawn([range(:odd, 1, 9, "A"), range(:odd, 1, 9, "A")], [(5, "A")]) == "odd 1-9 A"
 }
 
+test "another row only holds the numbers that have one center" {
+  mill = [range(:odd, 1, 99, "A")]
+  homes: List<(Int, Str)> = [(1, "B"), (99, "B")]
+  expect redrawn(mill, homes, [range(:both, 20, 40, each("B", "C"))]) == "odd 1-99 B"
+  expect redrawn(mill, homes, [range(:even, 20, 40, "A")]) == "odd 1-99 B"
+  expect redrawn([mill[0], mill[0]], homes) == "odd 1-99 B"
+  expect redrawn(mill, homes, [range(:both, 20, 40, "A"), range(:odd, 31, 61, "C")])
+    == "odd 1-19 B, odd 21-29 A, odd 31-99 B"
+}
+
+test "the sides are redrawn apart if a stretch meets numbers that are held on just one" {
+  mill = [range(:both, 1, 99, "A")]
+  homes: List<(Int, Str)> = [(1, "B"), (2, "B"), (98, "B"), (99, "B")]
+  (odd, even) = (range(:odd, 41, 49, "A"), range(:even, 40, 50, "A"))
+  expect redrawn(mill, homes, [odd]) == "odd 1-39 B, odd 41-49 A, odd 51-99 B, even 2-98 B"
+  expect redrawn(mill, homes, [odd, even]) == "both 1-39 B, both 40-50 A, both 51-99 B"
+  expect redrawn(mill, homes, [range(:odd, 41, 42, "A")])
+    == "both 1-40 B, both 41-41 A, both 42-99 B"
+  expect redrawn(mill, [(1, "A"), (60, "A"), (98, "B"), (99, "B")], [odd])
+    == "both 1-97 A, both 98-99 B"
+}
+
 test "a disputed number keeps its center" {
   expect redrawn([range(:odd, 1, 5, "A")], [(1, "B"), (3, "A"), (3, "B"), (5, "B")])
     == "odd 1-1 B, odd 3-3 A, odd 5-5 B"
@@ -75,6 +98,11 @@ test "a split works at both ends of the numbers" {
   top = 999_999_999_999_999_999
   expect redrawn([range(:both, 0, top, "A")], [(0, "B"), (1, "A"), (top, "B")])
     == "both 0-0 B, both 1-{top - 1} A, both {top}-{top} B"
+  expect redrawn(
+    [range(:both, 0, top, "A")],
+    [(0, "B"), (top - 9, "B")],
+    [range(:both, 5, top - 10, "A"), range(:odd, top, top, "A")],
+  ) == "both 0-4 B, both 5-{top - 10} A, both {top - 9}-{top - 9} B, both {top - 8}-{top} A"
 }
 
 test "ranges are rivals if a chain of listed numbers links them" {
@@ -91,7 +119,7 @@ test "ranges are rivals if a chain of listed numbers links them" {
 
 fn without_stubs(row: Range, rows: [(Int, Str)], limit: Int) -> Text {
   wanted = samples.wanted(rows)
-  samples.show(move_stubs(row, redraw([row], [row], wanted), wanted, limit))
+  samples.show(move_stubs(row, redraw([row], [row], wanted), wanted, [], limit))
 }
 
 test "each stub goes if it's short enough, counting the numbers on its side" {

@@ -69,3 +69,53 @@ pub fn Stretch.justified_parts(
 
   @within(spans)
 }
+
+// Returns the group's numbers that have one center, and are in a row outside the group too. Moving
+// one would give it a second center. Each range that's returned is for one side.
+pub fn held_ranges(group: [Range], ranges: [Range]) -> List<Range> {
+  low = group.map(row => row.low).min() else return []
+  high = group.map(row => row.high).max() else return []
+  nearby = ranges.filter(range => range.low <= high and low <= range.high)
+  var edges = nearby.flat_map(range => [Int(range.low), range.high + 1]).sorted()
+  edges.dedup()
+
+  // From one edge to the next, the first number on each side stands for the rest.
+  var held = List<Range>()
+  for at in 1..edges.size {
+    (start, end) = (edges[at - 1], edges[at])
+    for number in start..min(start + 2, end) {
+      row = group.first_where(it => it.has(number)) else continue
+      is_shared = nearby.count(it => it.has(number)) > group.count(it => it.has(number))
+      if is_shared and goes_only_to(nearby, number, row.center) {
+        held.push(Range {
+          ..row,
+          side: if Side.odd.has(number) { :odd } else { :even },
+          low: number,
+          high: end - 1,
+        })
+      }
+    }
+  }
+
+  held
+}
+
+// Returns the held numbers on one side that the stretch would take from another center.
+fn Stretch.obstacles(self, held: [Range], side: Side) -> List<Range> {
+  held.filter_map(range => if range.center == @center {
+    none
+  } else {
+    range.part(@low, @high, side)
+  })
+}
+
+pub fn Stretch.free_parts(self, held: [Range], side: Side) -> List<Stretch> {
+  @without(@obstacles(held, side).map(range => (range.low, range.high)))
+}
+
+// The stretch has to go around several numbers on one side of the road, but not those between them.
+pub fn Stretch.is_held_on_one_side(self, held: [Range]) -> Bool {
+  @obstacles(held, :both).any(range => {
+    range.low < range.high and not held.any(other => other.has(range.low + 1))
+  })
+}
