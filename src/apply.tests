@@ -361,7 +361,8 @@ fn expect_sound_table(county: County, edit rng: Rng, stubs: Str = "") {
   })
 
   expect outcome.stderr
-    == messages.join("")
+    == county.warnings()
+      + messages.join("")
       + "rangecheck: applied {accepted.size.with_noun("edit", "edits")}\n"
       + check.stdout.lines()[..6].join("\n")
       + "\n"

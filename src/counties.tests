@@ -121,6 +121,21 @@ pub fn County.street(self, town: Str, street: Str) -> Street {
 
 pub fn center_of(written: Str) -> Int { meaning(centers, written) }
 
+// Returns what standard error should say of the centers that only the county has, in a file "a".
+pub fn County.warnings(self) -> Text {
+  var out = ""
+  for at, home in @homes {
+    spellings = centers[center_of(home.center)]
+    if @rows.any(row => spellings.has(row.center)) { continue }
+    if @homes[..at].any(earlier => spellings.has(earlier.center)) { continue }
+    count = @homes.count(other => spellings.has(other.center)).with_noun("address", "addresses")
+    out.add("rangecheck: a, line {at + 2}: center \"{home.center}\" isn't in the table. ")
+    out.add("The county gives it {count}, starting here\n")
+  }
+
+  out
+}
+
 // The centers that a call from each house number would go to.
 pub type Calls = Map<(Street, Int), List<Int>>
 

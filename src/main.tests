@@ -294,7 +294,8 @@ fn output_for(county: County, options: Str) -> Text {
   write_file("n", county.aliases_file())
   outcome = run_command("r a --aliases n {options}")
   all_agree = county.verdicts().all(verdict => verdict == "agreeing")
-  expect outcome.exit_code == (if all_agree { 0 } else { 1 }) and outcome.stderr == ""
+  expect outcome.exit_code == (if all_agree { 0 } else { 1 })
+  expect outcome.stderr == county.warnings()
   outcome.stdout
 }
 
