@@ -44,6 +44,8 @@
   11S and 11-S are units, and count as 11.
 - Centers' names match regardless of case and spacing, and are shown as they were first written.
   Towns match regardless of case. Neither is abbreviated, and a blank town is a town of its own.
+- Centers that the table lacks are named in the county's order, before any other output, and even if the
+  review is then refused. The count has all of a center's addresses, even those left for a person.
 - In a street's name, punctuation counts as a space, except for an apostrophe or the dot between two
   initials. So N.E. Main St is NE Main St, but N. E. Main St isn't. Accents count.
 - Where a name has only directions and a street type, a single letter is taken as the street's own

@@ -4,6 +4,7 @@ import random { Rng }
 import server/scenarios { CommandResult, run_command, write_file }
 import ./counties { County, Row, center_of, number_in }
 import ./main
+import ./samples { warning }
 import ./written_tables { WrittenTable }
 
 fn with_files(ranges: Str, addresses: Str, scene: fn()) {
@@ -161,8 +162,10 @@ test "edits that remove nothing go at the end, as they were drafted" with scenar
 
   with_files(ranges, addresses, () => {
     write_file("n", "former,current\nCounty Farm Road,Orchard Lane\n")
-    expect apply(review, "--aliases n --ignore esn")
-      == CommandResult { stdout, stderr: blank_esn(6) + applied("2 edits", [4, 0, 0, 0]) }
+    expect apply(review, "--aliases n --ignore esn") == CommandResult {
+      stdout,
+      stderr: warning(5, "Sheriff", 1) + blank_esn(6) + applied("2 edits", [4, 0, 0, 0]),
+    }
   })
 }
 
@@ -224,8 +227,11 @@ test "accepting nothing prints the old table" with scenarios {
   stdout = "street,low,high,side,center\n" + "\"Mill Rd\",101,399,Odd,North"
 
   with_files(ranges, addresses, () => {
-    expect apply(review, "--ignore side,comment")
-      == CommandResult { exit_code: 1, stdout, stderr: applied("0 edits", [0, 0, 0, 1]) }
+    expect apply(review, "--ignore side,comment") == CommandResult {
+      exit_code: 1,
+      stdout,
+      stderr: warning(2, "Harbor", 1) + applied("0 edits", [0, 0, 0, 1]),
+    }
   })
 }
 

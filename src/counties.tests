@@ -1,6 +1,7 @@
 // Small random counties, written out as the files that a user would have, and a plain model of
 // where their calls go. Nothing here uses the program's own code.
 import random { Rng }
+import ./samples
 
 // Each entry has the ways to write one name.
 const names: List<List<Text>> = [
@@ -128,9 +129,7 @@ pub fn County.warnings(self) -> Text {
     spellings = centers[center_of(home.center)]
     if @rows.any(row => spellings.has(row.center)) { continue }
     if @homes[..at].any(earlier => spellings.has(earlier.center)) { continue }
-    count = @homes.count(other => spellings.has(other.center)).with_noun("address", "addresses")
-    out.add("rangecheck: a, line {at + 2}: center \"{home.center}\" isn't in the table. ")
-    out.add("The county gives it {count}, starting here\n")
+    out += samples.warning(at + 2, home.center, @homes.count(it => spellings.has(it.center)))
   }
 
   out

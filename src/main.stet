@@ -9,6 +9,7 @@ import ./comparison { Comparison }
 import ./directory { Directory }
 import ./export
 import ./input
+import ./new_centers
 import ./new_table { NewTable }
 import ./report
 import ./review
@@ -93,6 +94,11 @@ fn compare(options: Options) -> Run {
 
   if renamings.name_towns() and not range_layout.has_towns {
     fail Refusal { messages: ["an alias names a town, but the other files have no town column"] }
+  }
+
+  // These come before any output, since a pipe that closes early ends the run.
+  for center in new_centers.find(ranges, addresses) {
+    print_message("{options.addresses.path()}, line {center.first_line}: {center.warning()}")
   }
 
   Run { found: Comparison(ranges, addresses, options.stub_limit()), table_text, names }

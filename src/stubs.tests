@@ -1,6 +1,7 @@
 // These tests run the real main with --stubs, on a simulated machine.
 import server/scenarios { CommandResult, run_command, write_file }
 import ./main
+import ./samples { warning }
 
 fn with_files(ranges: Str, addresses: Str, scene: fn()) {
   scenarios.run(main.main, autostart: false, files: [("r", ranges), ("a", addresses)], scene)
@@ -31,7 +32,7 @@ test "a row that moves whole is still headed as a split" with scenarios {
 
   with_files(mill_ranges, mill_addresses, () => {
     expect run_command("r a --stubs {each("4", "004", "99999999999999999999")}")
-      == CommandResult { exit_code: 1, stdout }
+      == CommandResult { exit_code: 1, stdout, stderr: warning(2, "Harbor", 2) }
   })
 }
 
@@ -45,7 +46,8 @@ test "each end is judged by itself" with scenarios {
     """
 
   with_files(mill_ranges, mill_addresses, () => {
-    expect run_command("r a --stubs 3 --csv edits") == CommandResult { exit_code: 1, stdout }
+    expect run_command("r a --stubs 3 --csv edits")
+      == CommandResult { exit_code: 1, stdout, stderr: warning(2, "Harbor", 2) }
   })
 }
 
@@ -79,7 +81,8 @@ test "whether a row is split by side is decided first" with scenarios {
     """
 
   with_files(ranges, addresses, () => {
-    expect run_command("r a --stubs 3 --csv edits") == CommandResult { exit_code: 1, stdout }
+    expect run_command("r a --stubs 3 --csv edits")
+      == CommandResult { exit_code: 1, stdout, stderr: warning(2, "North", 4) }
   })
 }
 
@@ -115,7 +118,8 @@ test "a piece in the middle stays, and so do the stubs of rivals" with scenarios
     """
 
   with_files(ranges, addresses, () => {
-    expect run_command("r a --stubs 5 --csv edits") == CommandResult { exit_code: 1, stdout }
+    expect run_command("r a --stubs 5 --csv edits")
+      == CommandResult { exit_code: 1, stdout, stderr: warning(4, "Sheriff", 2) }
   })
 }
 
@@ -143,7 +147,8 @@ test "the joined range can be extended" with scenarios {
     """
 
   with_files(ranges, addresses, () => {
-    expect run_command("r a --stubs 2 --csv edits") == CommandResult { exit_code: 1, stdout }
+    expect run_command("r a --stubs 2 --csv edits")
+      == CommandResult { exit_code: 1, stdout, stderr: warning(2, "Harbor", 3) }
   })
 }
 
