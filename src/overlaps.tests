@@ -150,3 +150,43 @@ test "a stub stays whole if another row has some of it, unless that's for anothe
 
   expect_edits(ranges, addresses, steps, "--stubs 4")
 }
+
+test "the report names three of an address's rows, and the list names them all" with scenarios {
+  ranges = "street,low,high,side,center\n"
+    + "Driveway,0,0,both,North\n".repeat(5)
+    + "Mill Rd,1,99,both,North\n".repeat(3)
+  addresses = "number,street,center\n0,Driveway,North\n5,Mill Rd,North\n"
+  stdout = """
+    County addresses
+    agreeing       0
+    uncovered      0
+    claimed twice  2
+    misrouted      0
+    total          2
+
+    Addresses claimed twice
+    line  address     county says  routed to                                                        fix
+       2  0 Driveway  North        North (line 2) and North (line 3) and North (line 4) and 2 more  edit 1
+       3  5 Mill Rd   North        North (line 7) and North (line 8) and North (line 9)             edit 2
+
+    Edit 1: trim Driveway, to fix 1 address
+      keep    Driveway  0-0  both  North  (line 2)
+      remove  Driveway  0-0  both  North  (line 3)
+      remove  Driveway  0-0  both  North  (line 4)
+      remove  Driveway  0-0  both  North  (line 5)
+      remove  Driveway  0-0  both  North  (line 6)
+
+    Edit 2: trim Mill Rd, to fix 1 address
+      keep    Mill Rd  1-99  both  North  (line 7)
+      remove  Mill Rd  1-99  both  North  (line 8)
+      remove  Mill Rd  1-99  both  North  (line 9)
+
+    """
+
+  scenarios.run(main.main, autostart: false, files: [("r", ranges), ("a", addresses)], () => {
+    expect run_command("r a") == CommandResult { exit_code: 1, stdout }
+    expect run_command("r a --csv addresses").stdout.contains(
+      ",North (line 2) and North (line 3) and North (line 4) and North (line 5) and North (line 6),"
+    )
+  })
+}
