@@ -91,6 +91,8 @@
   edit lists the table's rows by line, and then the added ones.
 - A row for both sides hasn't come out the same if it's redrawn as an odd range and an even one. It's
   removed, and its halves are added.
+- In a list of more than 1,000 addresses, a line of the report that ends its rows with "and N more" sticks
+  out, and doesn't widen the others. In a shorter list, every line is padded to match it.
 - In `--csv` output, a cell that a spreadsheet would run as a formula gets a ' in front. A review may
   have that ' or not, and the new table never gets one.
 - A review's street, town and center have to be spelled just as they're drafted, apart from outer

@@ -9,12 +9,13 @@ pub type Listing = addresses | edits
 fn write_addresses(edit out: csv.Writer, comparison: Comparison) {
   out.write_row(["line", "address", "verdict", "county says", "routed to", "fix"])
   for at, address in comparison.addresses {
+    claims = comparison.routes.claims_on(address)
     out.write_row([
       "{address.line}",
       address.label,
       comparison.verdicts[at].label,
       address.center,
-      report.routed_to(comparison.routes, address),
+      report.routed_to(claims, claims.size),
       if comparison.draft.remedies.get(at) is some(remedy) { report.next_step(remedy) } else { "" },
     ])
   }

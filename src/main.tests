@@ -305,6 +305,12 @@ fn rows_for(county: County, listing: Str, options: Str) -> List<List<Text>> {
 
 fn single_spaced(line: Str) -> Text { line.words().list().join(" ") }
 
+// Returns what the report should have for a "routed to" cell of the listing.
+fn first_three(routed_to: Str) -> Text {
+  rows = routed_to.split_text(" and ").list()
+  if rows.size <= 3 { routed_to } else { "{rows[..3].join(" and ")} and {rows.size - 3} more" }
+}
+
 // The report has to say what the two listings do, and no more.
 fn expect_same_report(county: County, listed: [List<Text>], steps: [List<Text>], options: Str) {
   var lines: List<Text> = ["County addresses"]
@@ -315,7 +321,9 @@ fn expect_same_report(county: County, listed: [List<Text>], steps: [List<Text>],
     rows = listed.filter(row => row[2] == kind)
     if rows.is_empty() { continue }
     lines.append(["Addresses {kind}", "line address county says routed to fix"])
-    for row in rows { lines.push("{row[0]} {row[1]} {row[3]} {row[4]} {row[5]}") }
+    for row in rows {
+      lines.push("{row[0]} {row[1]} {row[3]} {first_three(row[4])} {row[5]}")
+    }
   }
 
   for own in steps.chunks_by(step => step[0]) {

@@ -4,7 +4,12 @@ import unicode
 import ./comparison { Comparison }
 import ./draft { Remedy }
 import ./edits { Edit }
-import ./routing { Address, RoutingTable, Verdict }
+import ./routing { Address, Range, Verdict }
+
+const max_named_rows = 3
+
+// In a longer list, padding every line to match one wide cell would add a lot to the report.
+const max_short_list = 1000
 
 pub fn summary(verdicts: [Verdict]) -> Text {
   counts = routing.tally(verdicts)
@@ -19,10 +24,12 @@ pub fn summary(verdicts: [Verdict]) -> Text {
   "County addresses\n" + unicode.format_table(rows, [:left, :right])
 }
 
-pub fn routed_to(routes: RoutingTable, address: Address) -> Text {
-  claims = routes.on_street(address.street).filter(range => range.covers(address))
+// Names the first `limit` of the rows that claim an address, and counts any others.
+pub fn routed_to(claims: [Range], limit: Size) -> Text {
   if claims.is_empty() { return "nowhere" }
-  claims.map(range => "{range.center} (line {range.origin.line})").join(" and ")
+  var parts = claims.first_items(limit).map(range => "{range.center} (line {range.origin.line})")
+  if claims.size > limit { parts.push("{(claims.size - limit).with_commas()} more") }
+  parts.join(" and ")
 }
 
 pub fn next_step(remedy: Remedy) -> Text {
@@ -33,21 +40,37 @@ pub fn next_step(remedy: Remedy) -> Text {
   }
 }
 
+// The first row has the headings. In a long list, the rows at `crowded` stick out past the others.
+fn findings_table(take rows: List<List<Text>>, crowded: [Int]) -> Text {
+  wide = unicode.format_table(rows, [:right])
+  if crowded.is_empty() or rows.size - 1 <= max_short_list { return wide }
+
+  for at in crowded { rows[at].truncate(3) }
+  narrow = unicode.format_table(rows, [:right])
+  var lines = narrow.lines()
+  wide_lines = wide.lines()
+  for at in crowded { lines[at] = wide_lines[at] }
+  lines.join("\n") + "\n"
+}
+
 fn findings(comparison: Comparison, verdict: Verdict) -> Text {
   var rows: List<List<Text>> = [["line", "address", "county says", "routed to", "fix"]]
+  var crowded = List<Int>()
   for at, address in comparison.addresses {
     if comparison.verdicts[at] != verdict { continue }
+    claims = comparison.routes.claims_on(address)
+    if claims.size > max_named_rows { crowded.push(rows.size) }
     rows.push([
       "{address.line}",
       address.label,
       address.center,
-      routed_to(comparison.routes, address),
+      routed_to(claims, max_named_rows),
       next_step(comparison.draft.remedies[at]),
     ])
   }
 
   if rows.size == 1 { return "" }
-  "\nAddresses {verdict.label}\n" + unicode.format_table(rows, [:right])
+  "\nAddresses {verdict.label}\n" + findings_table(rows, crowded)
 }
 
 // Names an edit by what's wrong with the addresses that it fixes.

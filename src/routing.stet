@@ -196,6 +196,11 @@ pub fn RoutingTable.on_street(self, street: StreetId) -> [Range] {
   if @by_street.get(street) is some(own) { own } else { [] }
 }
 
+// Returns the ranges that cover an address, in the table's order.
+pub fn RoutingTable.claims_on(self, address: Address) -> List<Range> {
+  @on_street(address.street).filter(range => range.covers(address))
+}
+
 pub fn RoutingTable.verdict(self, address: Address) -> Verdict {
   claim result == deserved_verdict(@ranges, address)
 
