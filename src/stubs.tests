@@ -189,6 +189,23 @@ test "a review is applied with the N that it was listed with" with scenarios {
   })
 }
 
+test "a review that's refused for want of its --stubs says so" with scenarios {
+  review = """
+    edit,action,line,street,town,low,high,side,center,accept
+    1,remove,2,MILL RD,,101,299,odd,North,yes
+    1,add,,MILL RD,,101,299,odd,Harbor,
+
+    """
+
+  stderr = "rangecheck: review.csv, line 2: edit 1 isn't one that's drafted now. "
+    + "Its rows or the other files have changed, or --stubs has. "
+    + "--stubs has to be as it was when the edits were listed. If it is, list the edits again\n"
+  with_files(mill_ranges + "PIER RD,1,99,both,Harbor\n", mill_addresses, () => {
+    write_file("review.csv", review)
+    expect run_command("r a --apply review.csv") == CommandResult { exit_code: 2, stderr }
+  })
+}
+
 test "0 is the same as leaving the option out" with scenarios {
   with_files(mill_ranges, mill_addresses.replace("105", "103"), () => {
     listing = each("", "--csv addresses", "--csv edits")
