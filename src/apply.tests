@@ -392,3 +392,27 @@ test "and likewise with --stubs" (seed: u64) with scenarios {
     }
   })
 }
+
+test "if only --stubs has changed, the table is the same or the refusal names that" (seed: u64)
+    with scenarios {
+  with_files("", "", () => {
+    var rng = random.new(seed)
+    county = County.draw(edit rng)
+    write_file("r", county.ranges_file())
+    write_file("a", county.addresses_file())
+    write_file("n", county.aliases_file())
+    var choices = ["--aliases n", "--aliases n --stubs 1", "--aliases n --stubs 9"]
+    rng.shuffle(edit choices)
+    listed = csv.rows(run_command("r a {choices[0]} --csv edits").stdout, ',')
+    drafted = listed[1..].group_by(step => step[0]).values()
+    review = review_of(edit rng, drafted, drafted)
+    outcome = apply(review, choices[1])
+    if outcome.exit_code == 2 {
+      reasons = outcome.stderr.trim_prefix(county.warnings()).lines()
+      expect outcome.stdout == "" and not reasons.is_empty()
+      expect reasons.all(reason => reason.contains("--stubs has to be as it was"))
+    } else {
+      expect outcome == apply(review, choices[0])
+    }
+  })
+}
