@@ -236,7 +236,8 @@ test "accepting nothing prints the old table" with scenarios {
 }
 
 const not_drafted = "review.csv, line 2: edit 1 isn't one that's drafted now. "
-  + "Its rows or the other files have changed, so list the edits again"
+  + "Its rows or the other files have changed, or --stubs has. "
+  + "--stubs has to be as it was when the edits were listed. If it is, list the edits again"
 
 test "an edit is refused if the county's list has changed it" with scenarios {
   with_files(coded_ranges, coded_addresses + "351,Mill Road,North\n", () => {

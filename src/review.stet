@@ -130,7 +130,8 @@ pub fn find_drafted(accepted: [MarkedEdit], drafted: [Edit]) -> List<Edit> {
     steps = in_order(marked.steps)
     if not known.has(steps) {
       message = "edit {marked.number} isn't one that's drafted now. "
-        + "Its rows or the other files have changed, so list the edits again"
+        + "Its rows or the other files have changed, or --stubs has. "
+        + "--stubs has to be as it was when the edits were listed. If it is, list the edits again"
       mistakes.push(Mistake { line: marked.line, message })
     } else if numbers.get(steps) is some(earlier) {
       message = "edit {marked.number} is the same as edit {earlier}, and both are accepted"

@@ -34,7 +34,8 @@ fn mistakes_in(rows: [Text]) -> List<Text> {
 
 fn not_drafted(line: Int, number: Int) -> Text {
   "{line}: edit {number} isn't one that's drafted now. "
-    + "Its rows or the other files have changed, so list the edits again"
+    + "Its rows or the other files have changed, or --stubs has. "
+    + "--stubs has to be as it was when the edits were listed. If it is, list the edits again"
 }
 
 test "an edit is accepted if some row says yes, and refused if another says no" {
