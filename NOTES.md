@@ -1,9 +1,7 @@
 # Notes
 
 ## Open questions about the spec
-- **Should a short stub move if the county lists an address in it?** Taken as no. The address is
-  either right already, which rule 2 protects, or its number has two centers and is left for a person.
-  So the whole stub stays, whatever N is, even if neither of those two centers is the row's.
+None.
 
 ## Rules that must always hold
 1. Every county address is counted once: as agreeing, uncovered, claimed twice or misrouted.
@@ -67,6 +65,8 @@
   rows are redrawn as odd and even ranges. Each side then moves only between its own addresses.
 - Whether a row for both sides is redrawn as odd and even ranges is decided before any stub moves. Each
   side then has its own stubs, and the two sides aren't joined again.
+- A stub in which the county lists an address stays whole, whatever N is. That holds even if the number
+  has two centers in the county's list, and neither is the row's.
 - Stubs move before extensions are drafted. So the joined range can be extended, and an address beyond
   it that's for the stub's old center may need a new range.
 - A row keeps its stubs if another row claims one of its addresses too, even one that's left for a
@@ -75,10 +75,12 @@
 - The N of `--stubs` is written in digits alone, and can be as large as I like.
 - If the county gives one house number two centers, as for 12A and 12B, edits leave that number's
   centers alone, and the report leaves it for a person.
-- If no split or extension can reach an uncovered address, a new range is drafted, but only on a street
-  that the table already has. An unknown street may only lack an alias, so it's left for a person.
+- Only the center's nearest range below an uncovered address and its nearest above can be extended to
+  it, out of those for its side or for both. The closer is tried first, however far away it is.
 - An extension takes only numbers that no range has, and never passes over another center's address.
-  The closer of the center's ranges is extended, however far away it is.
+- If neither range can be extended, a new one is drafted, even if one that's farther off could be. That's
+  only done on a street that the table already has. An unknown street may only lack an alias, so it's
+  left for a person.
 - Ranges that claim the same address are redrawn in one edit. Overlaps are only reported where the
   county has an address.
 - A drafted range spells its street as the row that it came from does. One that joins rows under a

@@ -41,7 +41,8 @@ pub spec fn have_only_grown(before: [Range], after: [Range]) -> Bool {
   }
 }
 
-// Extends the ranges in place. Where none can reach a point, it adds a new one at the end.
+// Extends the ranges in place. Where neither neighbor can reach a point, it adds a new one at the
+// end.
 pub fn cover(edit ranges: List<Range>, wanted: [Point]) {
   require not ranges.is_empty()
   claim have_only_grown(old ranges, ranges)

@@ -29,6 +29,15 @@ test "a range doesn't grow over another center's address, or a disputed one" {
     == "odd 1-9 A, odd 13-13 A"
 }
 
+test "only the center's nearest range in each direction can grow" {
+  rows = [range(:odd, 1, 99, "A"), range(:both, 100, 100, "A"), range(:even, 102, 198, "B")]
+  expect covered(rows, [(105, "A")]) == "odd 1-99 A, both 100-100 A, even 102-198 B, odd 105-105 A"
+  expect covered([rows[0], rows[1], rows[2], range(:odd, 301, 399, "A")], [(105, "A")])
+    == "odd 1-99 A, both 100-100 A, even 102-198 B, odd 105-399 A"
+  expect covered([rows[0], range(:even, 100, 100, "A"), rows[2]], [(105, "A")])
+    == "odd 1-105 A, even 100-100 A, even 102-198 B"
+}
+
 test "the other side of the street gets a range of its own" {
   expect covered([range(:odd, 1, 9, "A")], [(2, "B"), (8, "B"), (10, "B"), (11, "A")])
     == "odd 1-11 A, even 2-10 B"
