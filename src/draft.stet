@@ -74,7 +74,9 @@ fn as_in_table(redrawn: Range, group: [Range]) -> Range {
 
 // Returns what should replace one group of the street's ranges. Rivals keep their stubs.
 fn split(group: [Range], ranges: [Range], wanted: [Point], stub_limit: Int) -> List<Range> {
+  proved require points.are_in_order(wanted), every row in group { ranges.has(row) }
   claim routing.loses_no_number(group, result)
+  claim splits.moves_no_held_number(group, result, ranges)
   claim splits.moves_only_short_pieces(
     splits.redraw(group, ranges, wanted),
     result,
@@ -92,6 +94,7 @@ fn split(group: [Range], ranges: [Range], wanted: [Point], stub_limit: Int) -> L
 // Returns an edit for each group of ranges that changes, and one more for any new ranges. No range
 // is in two of them.
 fn street_edits(street: StreetId, ranges: [Range], wanted: [Point], stub_limit: Int) -> List<Edit> {
+  proved require points.are_in_order(wanted)
   claim edits.keep_every_number(result)
 
   if ranges.is_empty() { return [] }

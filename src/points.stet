@@ -1,5 +1,5 @@
 // What the county wants for each house number on one street.
-import ./routing { Address, HouseNumber }
+import ./routing { Address, HouseNumber, Side }
 
 // `center` is none if the number is disputed: the county's rows for it name different centers.
 pub data Point { number: HouseNumber, center: Text? }
@@ -38,6 +38,21 @@ pub fn between(points: [Point], low: Int, high: Int) -> [Point] {
 
   rest = points[points.partition_point(point => point.number < low)..]
   rest[..rest.partition_point(point => point.number <= high)]
+}
+
+// Both are on `side`, and no other point there comes between them.
+pub spec fn are_neighbors(a: Point, b: Point, side: Side, points: [Point]) -> Bool {
+  side.has(a.number) and side.has(b.number) and every point in points {
+    not (side.has(point.number) and a.number < point.number < b.number)
+  }
+}
+
+pub fn on_side(points: [Point], low: Int, high: Int, side: Side) -> List<Point> {
+  proved require are_in_order(points)
+  claim are_in_order(result) and every point in result { points.has(point) }
+  claim every at in 1..result.size { are_neighbors(result[at - 1], result[at], side, points) }
+
+  between(points, low, high).filter(point => side.has(point.number))
 }
 
 proof fn runs_are_in_order(sorted: [Address]) {

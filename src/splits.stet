@@ -2,11 +2,15 @@
 // just one range and the right center.
 import ./points { Point }
 import ./routing { Range, Side, has_number, has_under_current_name, loses_no_number, sends_to }
-import ./stretches { Stretch }
+import ./stretches { Stretch, gives, is_called_for, is_held }
 
 // Groups the ranges that claim an undisputed point together. A group is redrawn in one edit, so
 // that no edit relies on another being accepted.
 pub fn rival_groups(ranges: [Range], wanted: [Point]) -> List<List<Range>> {
+  claim every group in result {
+    every row in group { ranges.has(row) }
+  }
+
   var labels = List.filled_by(ranges.size, at => at)
   for point in wanted {
     if point.center is none { continue }
@@ -33,10 +37,56 @@ fn needs_redrawing(group: [Range], point: Point) -> Bool {
     or group.any(range => range.has(point.number) and range.center != center)
 }
 
+// Wherever a piece has a number that the group didn't send to its center, the county calls for
+// that.
+pub spec fn moves_only_as_called_for(
+  group: [Range],
+  pieces: [Range],
+  ranges: [Range],
+  wanted: [Point],
+) -> Bool {
+  every piece in pieces {
+    every number: Int {
+      if piece.has(number) and not sends_to(group, number, piece.center) {
+        is_called_for(number, piece.center, piece.side, ranges, wanted)
+      }
+    }
+  }
+}
+
+// No number that has one center, and is in a row outside the group too, is given another.
+pub spec fn moves_no_held_number(group: [Range], pieces: [Range], ranges: [Range]) -> Bool {
+  every number: Int {
+    every center: Text {
+      every other: Text {
+        if is_held(number, center, group, ranges) and sends_to(pieces, number, other) {
+          other == center
+        }
+      }
+    }
+  }
+}
+
+// A number that's in `held` goes to no new center but its own.
+pub spec fn keeps_held(held: [Range], before: [Range], after: [Range]) -> Bool {
+  every number: Int {
+    every center: Text {
+      if sends_to(after, number, center) and not sends_to(before, number, center) {
+        every range in held {
+          if range.has(number) { range.center == center }
+        }
+      }
+    }
+  }
+}
+
 // Returns what should replace a group of the street's ranges, which is the group itself if nothing
 // is wrong with it.
 pub fn redraw(group: [Range], ranges: [Range], wanted: [Point]) -> List<Range> {
+  proved require points.are_in_order(wanted), every row in group { ranges.has(row) }
   claim loses_no_number(group, result)
+  claim moves_only_as_called_for(group, result, ranges, wanted)
+  claim moves_no_held_number(group, result, ranges)
   claim result == group or every piece in result { piece.has_its_ends() }
 
   own = wanted.filter(point => group.any(range => range.has(point.number)))
@@ -62,14 +112,33 @@ fn moves_on(
   ranges: [Range],
   wanted: [Point],
 ) -> List<Stretch> {
-  on_side = group.filter_map(range => range.part(range.low, range.high, side))
+  proved require points.are_in_order(wanted)
+  proved require side != :both or every range in group { range.side == :both }
+  claim every number: Int {
+    every center: Text {
+      if side.has(number) and gives(result, number, center) {
+        sends_to(group, number, center) or is_called_for(number, center, side, ranges, wanted)
+      }
+    }
+  }
+
+  on_side = parts_on(side, group)
   run_stretches(on_side, own.filter(point => side.has(point.number)))
     .flat_map(stretch => stretch.justified_parts(side, on_side, ranges, wanted))
 }
 
 fn redraw_side(group: [Range], moves: [Stretch], held: [Range], side: Side) -> List<Range> {
   proved require side != :both or every range in group { range.side == :both }
-  claim every piece in result { piece.has_its_ends() }
+  claim every piece in result { piece.has_its_ends() and piece.side == side }
+  claim every number: Int {
+    every center: Text {
+      if sends_to(result, number, center) and not sends_to(group, number, center) {
+        gives(moves, number, center)
+      }
+    }
+  }
+
+  claim keeps_held(held, group, result)
   claim every number: Int {
     if side.has(number) and has_number(group, number) { has_number(result, number) }
   }
@@ -80,9 +149,46 @@ fn redraw_side(group: [Range], moves: [Stretch], held: [Range], side: Side) -> L
     }
   }
 
-  ranges = group.filter_map(range => range.part(range.low, range.high, side))
-  free = moves.flat_map(stretch => stretch.free_parts(held, side))
-  join_neighbors(ranges.flat_map(range => cut(range, free)))
+  join_neighbors(cut_all(parts_on(side, group), stretches.around_held(moves, held, side)))
+}
+
+fn parts_on(side: Side, group: [Range]) -> List<Range> {
+  proved require side != :both or every range in group { range.side == :both }
+  claim every part in result { part.side == side }
+  claim every number: Int {
+    every center: Text {
+      sends_to(result, number, center) == (side.has(number) and sends_to(group, number, center))
+    }
+  }
+
+  claim every number: Int {
+    if side.has(number) and has_number(group, number) { has_number(result, number) }
+  }
+
+  claim every number: Int {
+    if side.has(number) and has_under_current_name(group, number) {
+      has_under_current_name(result, number)
+    }
+  }
+
+  group.filter_map(range => range.part(range.low, range.high, side))
+}
+
+fn cut_all(ranges: [Range], moves: [Stretch]) -> List<Range> {
+  claim loses_no_number(ranges, result)
+  claim every piece in result {
+    piece.has_its_ends() and any range in ranges { range.side == piece.side }
+  }
+
+  claim every number: Int {
+    every center: Text {
+      if sends_to(result, number, center) {
+        sends_to(ranges, number, center) or gives(moves, number, center)
+      }
+    }
+  }
+
+  ranges.flat_map(range => cut(range, moves))
 }
 
 // Returns the numbers that a run of points with one center may take. Those are its own, and any on
@@ -129,6 +235,14 @@ fn run_stretches(ranges: [Range], wanted: [Point]) -> List<Stretch> {
 fn cut(range: Range, moves: [Stretch]) -> List<Range> {
   claim every number: Int {
     if range.has(number) { has_number(result, number) }
+  }
+
+  claim every number: Int {
+    every center: Text {
+      if sends_to(result, number, center) {
+        range.has(number) and (center == range.center or gives(moves, number, center))
+      }
+    }
   }
 
   claim every piece in result { piece.side == range.side and piece.origin == range.origin }
@@ -191,6 +305,7 @@ pub fn move_stubs(
   proved require every piece in pieces { piece.has_its_ends() }
   claim loses_no_number(pieces, result)
   claim moves_only_short_pieces(pieces, result, wanted, limit)
+  claim keeps_held(held, pieces, result)
 
   move_end_pieces(row, pieces.filter(piece => piece.side == :odd), wanted, held, limit)
     + move_end_pieces(row, pieces.filter(piece => piece.side == :even), wanted, held, limit)
@@ -212,6 +327,7 @@ fn move_end_pieces(
   proved require every piece in pieces { piece.has_its_ends() }
   claim loses_no_number(pieces, result)
   claim moves_only_short_pieces(pieces, result, wanted, limit)
+  claim keeps_held(held, pieces, result)
 
   if pieces.size < 2 { return pieces }
 
@@ -242,7 +358,7 @@ fn join_neighbors(take pieces: List<Range>) -> List<Range> {
   }
 
   proved require every piece in pieces { piece.has_its_ends() }
-  claim every range in result { range.has_its_ends() }
+  claim every range in result { range.has_its_ends() and range.side == (old pieces)[0].side }
   claim loses_no_number(old pieces, result)
   claim every number: Int {
     every center: Text {
@@ -254,7 +370,7 @@ fn join_neighbors(take pieces: List<Range>) -> List<Range> {
   spec sorted = pieces
   var joined = List<Range>()
   for at, piece in take pieces {
-    invariant every range in joined { range.has_its_ends() }
+    invariant every range in joined { range.has_its_ends() and range.side == sorted[0].side }
     invariant loses_no_number(sorted[..at], joined)
     invariant every number: Int {
       every center: Text {

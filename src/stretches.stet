@@ -1,18 +1,43 @@
 // Decides which of the numbers in a stretch of road may go to the center that its addresses have.
 // Those that the county doesn't list may still serve homes.
 import ./points { Point }
-import ./routing { Range, Side }
+import ./routing { Range, Side, has_number, sends_to }
 
 // Numbers that are to go to one center and no other.
 pub data Stretch { low: Int, high: Int, center: Text }
 
+pub spec fn gives(moves: [Stretch], number: Int, center: Str) -> Bool {
+  any stretch in moves {
+    stretch.low <= number <= stretch.high and stretch.center == center
+  }
+}
+
 // The numbers from the first to the second, inclusive.
 type Span = (Int, Int)
 
+spec fn is_in(number: Int, spans: [Span]) -> Bool {
+  any span in spans { span.0 <= number <= span.1 }
+}
+
 // Returns the parts of the stretch that are in none of the holes, in order.
 fn Stretch.without(self, holes: [Span]) -> List<Stretch> {
+  proved require every hole in holes { hole.0 <= hole.1 }
+  claim every part in result { part.center == @center and part.low <= part.high }
+  claim every number: Int {
+    gives(result, number, @center) == (@low <= number <= @high and not is_in(number, holes))
+  }
+
+  sorted = holes.sorted_by(hole => hole.0)
   var parts = List<Stretch>(), next = @low
-  for (low, high) in holes.sorted_by(hole => hole.0) {
+  for at, (low, high) in sorted {
+    invariant next >= @low
+      and every part in parts { part.center == @center and part.low <= part.high }
+    invariant every hole in sorted[..at] { hole.1 < next }
+    invariant every number: Int {
+      gives(parts, number, @center)
+        == (@low <= number <= @high and number < next and not is_in(number, sorted))
+    }
+
     if low > @high { break }
     if next < low { parts.push(Stretch { ..self, low: next, high: low - 1 }) }
     next = max(next, high + 1)
@@ -24,6 +49,12 @@ fn Stretch.without(self, holes: [Span]) -> List<Stretch> {
 
 // Returns the parts of the stretch that are in some of the spans, in order.
 fn Stretch.within(self, spans: [Span]) -> List<Stretch> {
+  proved require every span in spans { span.0 <= span.1 }
+  claim every part in result { part.center == @center }
+  claim every number: Int {
+    gives(result, number, @center) == (@low <= number <= @high and is_in(number, spans))
+  }
+
   @without(@without(spans).map(gap => (gap.low, gap.high)))
 }
 
@@ -46,6 +77,35 @@ fn has_passed_to(center: Str, a: Point, b: Point, ranges: [Range]) -> Bool {
     and not goes_only_to(ranges, b.number, center)
 }
 
+pub spec fn has_one_center(ranges: [Range], number: Int, center: Str) -> Bool {
+  sends_to(ranges, number, center) and every range in ranges {
+    if range.has(number) { range.center == center }
+  }
+}
+
+// The county gives the number to the center, or it lies between two neighboring addresses on `side`
+// that call for that.
+pub spec fn is_called_for(
+  number: Int,
+  center: Str,
+  side: Side,
+  ranges: [Range],
+  wanted: [Point],
+) -> Bool {
+  opaque
+  any a in wanted {
+    a.center == center
+      and (a.number == number or any b in wanted {
+        b.center == center
+          and a.number < number < b.number
+          and points.are_neighbors(a, b, side, wanted)
+          and not has_one_center(ranges, a.number, center)
+          and not has_one_center(ranges, b.number, center)
+          and not (sends_to(ranges, a.number, center) and sends_to(ranges, b.number, center))
+      })
+  }
+}
+
 // Returns the parts that the center has a claim to: its points, the numbers that it has in `group`,
 // and the road that has passed to it. `ranges` and `wanted` are the whole street's.
 pub fn Stretch.justified_parts(
@@ -55,10 +115,26 @@ pub fn Stretch.justified_parts(
   ranges: [Range],
   wanted: [Point],
 ) -> List<Stretch> {
+  proved require points.are_in_order(wanted)
+  proved require every range in group { range.side == side or range.side == :both }
+  claim every part in result { part.center == @center }
+  claim every number: Int {
+    if side.has(number) and gives(result, number, @center) {
+      sends_to(group, number, @center) or is_called_for(number, @center, side, ranges, wanted)
+    }
+  }
+
   var spans: List<Span> =
     group.filter(range => range.center == @center).map(range => (range.low, range.high))
-  listed = points.between(wanted, @low, @high).filter(point => side.has(point.number))
+  listed = points.on_side(wanted, @low, @high, side)
   for at, point in listed {
+    invariant every span in spans { span.0 <= span.1 }
+    invariant every number: Int {
+      if side.has(number) and is_in(number, spans) {
+        sends_to(group, number, @center) or is_called_for(number, @center, side, ranges, wanted)
+      }
+    }
+
     if point.center != @center { continue }
     if listed.get(at + 1) is some(next) and has_passed_to(@center, point, next, ranges) {
       spans.push((point.number, next.number))
@@ -70,34 +146,103 @@ pub fn Stretch.justified_parts(
   @within(spans)
 }
 
-// Returns the group's numbers that have one center, and are in a row outside the group too. Moving
-// one would give it a second center. Each range that's returned is for one side.
+// The number has just this center, and is in both the group and a row outside it. Moving it would
+// give it a second center.
+pub spec fn is_held(number: Int, center: Str, group: [Range], ranges: [Range]) -> Bool {
+  has_one_center(ranges, number, center)
+    and ranges.count(it => it.has(number)) > group.count(it => it.has(number)) > 0
+}
+
+// Returns the group's held numbers, in ranges that are each for one side.
 pub fn held_ranges(group: [Range], ranges: [Range]) -> List<Range> {
+  proved require every row in group { ranges.has(row) }
+  claim every number: Int {
+    every center: Text {
+      sends_to(result, number, center) == is_held(number, center, group, ranges)
+    }
+  }
+
   low = group.map(row => row.low).min() else return []
   high = group.map(row => row.high).max() else return []
   nearby = ranges.filter(range => range.low <= high and low <= range.high)
   var edges = nearby.flat_map(range => [Int(range.low), range.high + 1]).sorted()
   edges.dedup()
 
-  // From one edge to the next, the first number on each side stands for the rest.
+  prove every range in nearby { edges.has(range.low) and edges.has(range.high + 1) }
+  prove every row in group { nearby.has(row) }
   var held = List<Range>()
   for at in 1..edges.size {
-    (start, end) = (edges[at - 1], edges[at])
-    for number in start..min(start + 2, end) {
-      row = group.first_where(it => it.has(number)) else continue
-      is_shared = nearby.count(it => it.has(number)) > group.count(it => it.has(number))
-      if is_shared and goes_only_to(nearby, number, row.center) {
-        held.push(Range {
-          ..row,
-          side: if Side.odd.has(number) { :odd } else { :even },
-          low: number,
-          high: end - 1,
-        })
+    invariant every number: Int {
+      every center: Text {
+        sends_to(held, number, center)
+          == (number < edges[at - 1] and is_held(number, center, group, nearby))
       }
+    }
+
+    held.append(held_between(edges[at - 1], edges[at], group, nearby))
+  }
+
+  prove every number: Int {
+    if has_number(group, number) {
+      nearby.count(it => it.has(number)) == ranges.count(it => it.has(number))
     }
   }
 
   held
+}
+
+// No range begins or ends between the two, so the first number on each side stands for the rest.
+fn held_between(start: Int, end: Int, group: [Range], ranges: [Range]) -> List<Range> {
+  proved require every row in group { ranges.has(row) }
+  proved require every range in ranges {
+    not (start < range.low < end) and not (start < range.high + 1 < end)
+  }
+
+  claim every number: Int {
+    every center: Text {
+      sends_to(result, number, center)
+        == (start <= number < end and is_held(number, center, group, ranges))
+    }
+  }
+
+  var held = List<Range>()
+  for first in start..min(start + 2, end) {
+    invariant every number: Int {
+      every center: Text {
+        sends_to(held, number, center)
+          == (start <= number < end
+            and start + (number - start) % 2 < first
+            and is_held(number, center, group, ranges))
+      }
+    }
+
+    prove every number: Int {
+      every center: Text {
+        if start <= number < end and start + (number - start) % 2 == first {
+          is_held(number, center, group, ranges) == is_held(first, center, group, ranges)
+        }
+      }
+    } by {
+      if start <= number < end and start + (number - start) % 2 == first {
+        are_held_alike(number, first, center, group, ranges)
+      }
+    }
+
+    row = group.first_where(it => it.has(first)) else continue
+    is_shared = ranges.count(it => it.has(first)) > group.count(it => it.has(first))
+    if is_shared and goes_only_to(ranges, first, row.center) {
+      side: Side = if Side.odd.has(first) { :odd } else { :even }
+      held.push(Range { ..row, side, low: first, high: end - 1 })
+    }
+  }
+
+  held
+}
+
+proof fn are_held_alike(a: Int, b: Int, center: Str, group: [Range], ranges: [Range]) {
+  require every row in group { ranges.has(row) }
+  require every range in ranges { range.has(a) == range.has(b) }
+  claim is_held(a, center, group, ranges) == is_held(b, center, group, ranges)
 }
 
 // Returns the held numbers on one side that the stretch would take from another center.
@@ -109,8 +254,32 @@ fn Stretch.obstacles(self, held: [Range], side: Side) -> List<Range> {
   })
 }
 
-pub fn Stretch.free_parts(self, held: [Range], side: Side) -> List<Stretch> {
+fn Stretch.free_parts(self, held: [Range], side: Side) -> List<Stretch> {
+  claim every part in result { part.center == @center }
+  claim every number: Int {
+    if side.has(number) and gives(result, number, @center) {
+      @low <= number <= @high and every range in held {
+        if range.has(number) { range.center == @center }
+      }
+    }
+  }
+
   @without(@obstacles(held, side).map(range => (range.low, range.high)))
+}
+
+// Cuts out of the moves each held number on `side` that they'd take from another center.
+pub fn around_held(moves: [Stretch], held: [Range], side: Side) -> List<Stretch> {
+  claim every number: Int {
+    every center: Text {
+      if side.has(number) and gives(result, number, center) {
+        gives(moves, number, center) and every range in held {
+          if range.has(number) { range.center == center }
+        }
+      }
+    }
+  }
+
+  moves.flat_map(stretch => stretch.free_parts(held, side))
 }
 
 // The stretch has to go around several numbers on one side of the road, but not those between them.
