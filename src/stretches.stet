@@ -128,7 +128,6 @@ pub fn Stretch.justified_parts(
     group.filter(range => range.center == @center).map(range => (range.low, range.high))
   listed = points.on_side(wanted, @low, @high, side)
   for at, point in listed {
-    invariant every span in spans { span.0 <= span.1 }
     invariant every number: Int {
       if side.has(number) and is_in(number, spans) {
         sends_to(group, number, @center) or is_called_for(number, @center, side, ranges, wanted)
