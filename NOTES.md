@@ -1,7 +1,12 @@
 # Notes
 
 ## Open questions about the spec
-None.
+- **How should a row for both sides go around numbers that keep their center on just one side,** as
+  when a row outside the edit has only the odd ones? Taken as: if a moved stretch meets several such
+  numbers, the sides are redrawn apart. Each then moves only between its own addresses.
+- **Should a line that ends its rows with "and N more" widen the report's other lines?** It does in a
+  short list, but that would take a report of 8,000 addresses to about 1.2 MB. Taken as: in a list of
+  more than 1,000 addresses, it sticks out, and the others stay as they were.
 
 ## Rules that must always hold
 1. Every county address is counted once: as agreeing, uncovered, claimed twice or misrouted.
@@ -60,9 +65,7 @@ None.
 - Between two addresses for one center, numbers that it has in the edit's rows go to it alone, even if
   rule 14 leaves the numbers around them as they were.
 - A number with one center keeps it if a row outside the edit has that number too, and a stub that holds
-  such a number stays whole. A number that has two centers already can move, even if that gives it a third.
-- If a moved stretch meets several such numbers on just one side, as in another row for the odd ones, its
-  rows are redrawn as odd and even ranges. Each side then moves only between its own addresses.
+  such a number stays whole. One that has two centers already can move, even if that gives it a third.
 - Whether a row for both sides is redrawn as odd and even ranges is decided before any stub moves. Each
   side then has its own stubs, and the two sides aren't joined again.
 - A stub in which the county lists an address stays whole, whatever N is. That holds even if the number
@@ -70,7 +73,8 @@ None.
 - Stubs move before extensions are drafted. So the joined range can be extended, and an address beyond
   it that's for the stub's old center may need a new range.
 - A row keeps its stubs if another row claims one of its addresses too, even one that's left for a
-  person. An overlap with another center's row, where the county has no address, doesn't hold a stub back.
+  person. An overlap with another center's row, where the county has no address, doesn't hold a stub
+  back.
 - An edit that fixes a misrouted address is headed "split", even if its whole row moves.
 - The N of `--stubs` is written in digits alone, and can be as large as I like.
 - If the county gives one house number two centers, as for 12A and 12B, edits leave that number's
@@ -93,8 +97,6 @@ None.
   edit lists the table's rows by line, and then the added ones.
 - A row for both sides hasn't come out the same if it's redrawn as an odd range and an even one. It's
   removed, and its halves are added.
-- In a list of more than 1,000 addresses, a line of the report that ends its rows with "and N more" sticks
-  out, and doesn't widen the others. In a shorter list, every line is padded to match it.
 - In `--csv` output, a cell that a spreadsheet would run as a formula gets a ' in front. A review may
   have that ' or not, and the new table never gets one.
 - A review's street, town and center have to be spelled just as they're drafted, apart from outer

@@ -1,4 +1,7 @@
 # Reviews
+Each review describes the program as it was then. Since the second, all three bugs and gaps 4, 8, 10, 11
+and 13 have been settled. The new range in place of an extension is now a rule, and a center that the
+table lacks is named but still used. The other gaps stand.
 
 ## 2027-01-08, at 815d93f
 One bug, and some gaps for the owner to decide.
