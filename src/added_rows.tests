@@ -1,6 +1,6 @@
 import ./directory { Directory }
 import ./input
-import ./samples { range }
+import ./testing/samples { range }
 
 // `removed` has the lines of the rows that the edit removes.
 fn row_for(text: Str, added: Range, removed: [Int] = []) -> NewRow {

@@ -2,7 +2,7 @@
 // themselves, without the program's own idea of what a range covers.
 import random
 import ./routing { Origin, Side }
-import ./samples { address, range }
+import ./testing/samples { address, range }
 
 const last_number = 24
 

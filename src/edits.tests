@@ -1,4 +1,4 @@
-import ./samples { address, range }
+import ./testing/samples { address, range }
 
 // Tries replacing the first of two ranges. Only 51 is routed wrongly, and 95 is claimed by both.
 fn allows(added: [Range]) -> Bool {

@@ -1,4 +1,4 @@
-import ./samples { range }
+import ./testing/samples { range }
 
 fn covered(take ranges: List<Range>, rows: [(Int, Str)]) -> Text {
   cover(edit ranges, samples.wanted(rows))

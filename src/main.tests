@@ -2,8 +2,8 @@
 import csv
 import random
 import server/scenarios { CommandResult, run_command, write_file }
-import ./counties { County, center_of, number_in, row_in }
-import ./extra_columns { Sheet }
+import ./testing/counties { County, center_of, number_in, row_in }
+import ./testing/extra_columns { Sheet }
 
 fn with_files(ranges: Str, addresses: Str, scene: fn()) {
   scenarios.run(main, autostart: false, files: [("r", ranges), ("a", addresses)], scene)

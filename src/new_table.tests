@@ -1,4 +1,4 @@
-import ./samples { address, range }
+import ./testing/samples { address, range }
 
 test "the check refuses a table that has part of an edit, or any other change" {
   (whole, other) = (range(:odd, 1, 9, "A"), range(:even, 2, 8, "A"))

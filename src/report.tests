@@ -1,5 +1,5 @@
 import ./routing { Origin, Range }
-import ./samples { address, range }
+import ./testing/samples { address, range }
 
 type RowCount = Int where 2 <= it <= 200
 type RowCounts = List<RowCount> where it.size <= 4

@@ -1,4 +1,4 @@
-import ./samples { range }
+import ./testing/samples { range }
 
 const heading = "edit,action,line,street,town,low,high,side,center,accept"
 

@@ -1,4 +1,4 @@
-import ./samples
+import ./testing/samples
 
 test "a range covers both of its ends, on its own side and street only" {
   mill = samples.range(:odd, 101, 399, "A")

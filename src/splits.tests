@@ -1,4 +1,4 @@
-import ./samples { range }
+import ./testing/samples { range }
 
 // `others` are the street's ranges that aren't in the group.
 fn redrawn(group: [Range], rows: [(Int, Str)], others: [Range] = []) -> Text {

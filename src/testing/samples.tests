@@ -1,6 +1,6 @@
 // Short ways to write ranges and addresses in tests. They're on street 0 unless one is given.
-import ./points
-import ./routing { Address, HouseNumber, Origin, Range, Side, StreetId }
+import ../points
+import ../routing { Address, HouseNumber, Origin, Range, Side, StreetId }
 
 pub fn range(
   side: Side,

@@ -1,7 +1,7 @@
 // These tests run the real main with --stubs, on a simulated machine.
 import server/scenarios { CommandResult, run_command, write_file }
-import ./main
-import ./samples { warning }
+import ../main
+import ../testing/samples { warning }
 
 fn with_files(ranges: Str, addresses: Str, scene: fn()) {
   scenarios.run(main.main, autostart: false, files: [("r", ranges), ("a", addresses)], scene)

@@ -2,10 +2,10 @@
 import csv
 import random { Rng }
 import server/scenarios { CommandResult, run_command, write_file }
-import ./counties { County, Row, center_of, number_in }
-import ./main
-import ./samples { warning }
-import ./written_tables { WrittenTable }
+import ../testing/counties { County, Row, center_of, number_in }
+import ../main
+import ../testing/samples { warning }
+import ../testing/written_tables { WrittenTable }
 
 fn with_files(ranges: Str, addresses: Str, scene: fn()) {
   scenarios.run(main.main, autostart: false, files: [("r", ranges), ("a", addresses)], scene)

@@ -1,6 +1,6 @@
 // These tests run the real main on counties that name a center which the table doesn't have.
 import server/scenarios { CommandResult, run_command, write_file }
-import ./main
+import ../main
 
 fn with_addresses(rows: Str, scene: fn()) {
   ranges = "street,low,high,side,center\nMill Rd,1,999,both,North\nPier Rd,1,99,both,041\n"

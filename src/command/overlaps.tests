@@ -1,6 +1,6 @@
 // These tests run the real main on tables whose rows overlap, on a simulated machine.
 import server/scenarios { CommandResult, run_command }
-import ./main
+import ../main
 
 // The texts are the files' rows, and the list's, without their headings.
 fn expect_edits(ranges: Str, addresses: Str, steps: Str, options: Str = "") {
