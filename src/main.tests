@@ -4,19 +4,8 @@ import random
 import server/scenarios { CommandResult, run_command, write_file }
 import ./testing/counties { County, center_of, number_in, row_in }
 import ./testing/extra_columns { Sheet }
-
-fn with_files(ranges: Str, addresses: Str, scene: fn()) {
-  scenarios.run(main, autostart: false, files: [("r", ranges), ("a", addresses)], scene)
-}
-
-fn refusal(message: Str) -> CommandResult {
-  CommandResult { exit_code: 2, stderr: "rangecheck: {message}\n" }
-}
-
-fn all_agreeing(count: Int) -> Text {
-  "County addresses\nagreeing       {count}\nuncovered      0\nclaimed twice  0\n"
-    + "misrouted      0\ntotal          {count}\n"
-}
+import ./testing/messages { all_agreeing }
+import ./testing/runs { refusal, with_files }
 
 const mill_ranges = """
   street,low,high,side,center

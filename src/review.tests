@@ -1,6 +1,5 @@
+import ./testing/messages { not_drafted, review_heading }
 import ./testing/samples { range }
-
-const heading = "edit,action,line,street,town,low,high,side,center,accept"
 
 fn split() -> Edit {
   Edit {
@@ -24,18 +23,12 @@ fn split_rows(number: Int, marks: [Str] = ["yes", "", ""]) -> List<Text> {
 }
 
 fn chosen_by(rows: [Text]) -> List<Edit> {
-  find_drafted(read_accepted("{heading}\n{rows.join("\n")}"), [split(), addition()])
+  find_drafted(read_accepted(review_heading + rows.join("\n")), [split(), addition()])
 }
 
 fn mistakes_in(rows: [Text]) -> List<Text> {
   _ = chosen_by(rows) catch e { return e.mistakes.map(it => "{it.line}: {it.message}") }
   []
-}
-
-fn not_drafted(line: Int, number: Int) -> Text {
-  "{line}: edit {number} isn't one that's drafted now. "
-    + "Its rows or the other files have changed, or --stubs has. "
-    + "--stubs has to be as it was when the edits were listed. If it is, list the edits again"
 }
 
 test "an edit is accepted if some row says yes, and refused if another says no" {
@@ -81,21 +74,21 @@ test "an accepted edit is refused if any cell of a step has changed" {
   )
 
   rest = split_rows(1)[1..]
-  expect mistakes_in(["1,{changed},yes"] + rest) == [not_drafted(2, 1)]
+  expect mistakes_in(["1,{changed},yes"] + rest) == ["2: {not_drafted(1)}"]
   expect chosen_by(["1,{changed},{each("no", "")}"] + rest).is_empty()
 }
 
 test "or if a step is missing, repeated or from another edit" {
   rows = split_rows(1)
   expect mistakes_in(each(rows[..2], rows + [rows[2]], rows + ["1,add,,Mill Rd,,2,2,even,=B,"]))
-    == [not_drafted(2, 1)]
+    == ["2: {not_drafted(1)}"]
 }
 
 test "each edit that doesn't match is named, and so is one that's accepted twice" {
   expect mistakes_in(split_rows(5)[..1] + split_rows(1) + split_rows(2) + split_rows(6)[..2]) == [
-    not_drafted(2, 5),
+    "2: {not_drafted(5)}",
     "6: edit 2 is the same as edit 1, and both are accepted",
-    not_drafted(9, 6),
+    "9: {not_drafted(6)}",
   ]
 
   expect chosen_by(split_rows(1) + split_rows(2, ["no", "", ""])) == [split()]

@@ -3,35 +3,9 @@ import csv
 import random { Rng }
 import server/scenarios { CommandResult, run_command, write_file }
 import ../testing/counties { County, Row, center_of, number_in }
-import ../main
-import ../testing/samples { warning }
+import ../testing/messages { applied, left_blank, new_center, not_drafted, review_heading }
+import ../testing/runs { apply, refusal, with_files }
 import ../testing/written_tables { WrittenTable }
-
-fn with_files(ranges: Str, addresses: Str, scene: fn()) {
-  scenarios.run(main.main, autostart: false, files: [("r", ranges), ("a", addresses)], scene)
-}
-
-fn apply(review: Str, options: Str = "") -> CommandResult {
-  write_file("review.csv", review)
-  run_command("r a --apply review.csv {options}")
-}
-
-fn refusal(message: Str) -> CommandResult {
-  CommandResult { exit_code: 2, stderr: "rangecheck: {message}\n" }
-}
-
-// The counts are in the report's order, and add up to less than 10.
-fn applied(edits: Str, counts: [Int]) -> Text {
-  "rangecheck: applied {edits}\nCounty addresses\nagreeing       {counts[0]}\n"
-    + "uncovered      {counts[1]}\nclaimed twice  {counts[2]}\nmisrouted      {counts[3]}\n"
-    + "total          {counts.sum()}\n"
-}
-
-fn blank_esn(line: Int) -> Text {
-  "rangecheck: new table, line {line}: esn is left blank for you to fill\n"
-}
-
-const heading = "edit,action,line,street,town,low,high,side,center,accept\n"
 
 const coded_ranges = """
   street,low,high,side,center,esn,state
@@ -82,7 +56,7 @@ test "the accepted edits are applied in place, and the rest aren't" with scenari
     expect apply(coded_review, "--ignore esn,state") == CommandResult {
       exit_code: 1,
       stdout,
-      stderr: blank_esn(3) + applied("2 edits", [4, 1, 0, 0]),
+      stderr: left_blank(3, "esn") + applied("2 edits", [4, 1, 0, 0]),
     }
   })
 }
@@ -164,7 +138,7 @@ test "edits that remove nothing go at the end, as they were drafted" with scenar
     write_file("n", "former,current\nCounty Farm Road,Orchard Lane\n")
     expect apply(review, "--aliases n --ignore esn") == CommandResult {
       stdout,
-      stderr: warning(5, "Sheriff", 1) + blank_esn(6) + applied("2 edits", [4, 0, 0, 0]),
+      stderr: new_center(5, "Sheriff", 1) + left_blank(6, "esn") + applied("2 edits", [4, 0, 0, 0]),
     }
   })
 }
@@ -203,7 +177,7 @@ test "rows with different codes are joined into one with none" with scenarios {
 
   with_files(ranges, addresses, () => {
     expect apply(review, "--ignore esn")
-      == CommandResult { stdout, stderr: blank_esn(3) + applied("1 edit", [1, 0, 0, 0]) }
+      == CommandResult { stdout, stderr: left_blank(3, "esn") + applied("1 edit", [1, 0, 0, 0]) }
   })
 }
 
@@ -230,19 +204,15 @@ test "accepting nothing prints the old table" with scenarios {
     expect apply(review, "--ignore side,comment") == CommandResult {
       exit_code: 1,
       stdout,
-      stderr: warning(2, "Harbor", 1) + applied("0 edits", [0, 0, 0, 1]),
+      stderr: new_center(2, "Harbor", 1) + applied("0 edits", [0, 0, 0, 1]),
     }
   })
 }
 
-const not_drafted = "review.csv, line 2: edit 1 isn't one that's drafted now. "
-  + "Its rows or the other files have changed, or --stubs has. "
-  + "--stubs has to be as it was when the edits were listed. If it is, list the edits again"
-
 test "an edit is refused if the county's list has changed it" with scenarios {
   with_files(coded_ranges, coded_addresses + "351,Mill Road,North\n", () => {
     review = coded_review.replace("North,no", "North,yes").replace("Harbor,Y", "Harbor,")
-    expect apply(review, "--ignore esn,state") == refusal(not_drafted)
+    expect apply(review, "--ignore esn,state") == refusal("review.csv, line 2: {not_drafted(1)}")
   })
 }
 
@@ -250,7 +220,7 @@ test "part of an edit can't be accepted" with scenarios {
   review = coded_review.replace("North,no", "North,").replace("Harbor,Y", "Harbor,")
   with_files(coded_ranges, coded_addresses, () => {
     expect apply(review.replace("1,add,,MILL RD,,101,299,odd,North,\n", ""), "--ignore esn,state")
-      == refusal(not_drafted)
+      == refusal("review.csv, line 2: {not_drafted(1)}")
     expect apply(review.replace("odd,Harbor,", "odd,Harbor,no"), "--ignore esn,state")
       == refusal("review.csv, line 4: edit 1 has both yes and no")
   })
@@ -259,14 +229,14 @@ test "part of an edit can't be accepted" with scenarios {
 test "an edit is refused if its rows have moved" with scenarios {
   with_files(coded_ranges.replace("state\n", "state\n\n"), coded_addresses, () => {
     review = coded_review.replace("Harbor,Y", "Harbor,")
-    expect apply(review, "--ignore esn,state") == refusal(not_drafted)
+    expect apply(review, "--ignore esn,state") == refusal("review.csv, line 2: {not_drafted(1)}")
   })
 }
 
 test "a review is read like the other files" with scenarios {
   with_files(coded_ranges, coded_addresses, () => {
     expect run_command("r a --ignore esn,state --apply x") == refusal("x: no such file or folder")
-    expect apply(heading.replace(",accept", ""), "--ignore esn,state")
+    expect apply(review_heading.replace(",accept", ""), "--ignore esn,state")
       == refusal("review.csv, line 1: no column is headed \"accept\"")
     review = "\u{feff}Why, ACCEPT,Edit,action,line,street,low,high,side,center\r\n"
       + "new homes,Y,1,remove,3,MILL RD,100,398,even,North\r\n,,1,add,,MILL RD,100,410,even,North"
@@ -296,7 +266,7 @@ test "a name that looks like a formula is printed plain, with or without the rev
 test "a table that couldn't be checked isn't printed" with scenarios {
   ranges = "street,low,high,side,center,paved\nMill Rd,1,1,odd,A,Y\nElm St,1,9,odd,B,N\n"
   with_files(ranges, "number,street,center\n1,Mill Rd,B\n", () => {
-    review = heading + "1,remove,2,Mill Rd,,1,1,odd,A,y\n1,add,,Mill Rd,,1,1,odd,B,\n"
+    review = review_heading + "1,remove,2,Mill Rd,,1,1,odd,A,y\n1,add,,Mill Rd,,1,1,odd,B,\n"
     refused = apply(review, "--ignore paved")
     expect refused.exit_code == 2 and refused.stdout == ""
     expect refused.stderr.starts_with(
@@ -321,7 +291,7 @@ fn review_of(edit rng: Rng, drafted: [List<List<Text>>], accepted: [List<List<Te
   }
 
   rng.shuffle(edit lines)
-  heading + lines.join("")
+  review_heading + lines.join("")
 }
 
 // Looks at the printed table alone, without the model of how it's put together.
@@ -363,13 +333,9 @@ fn expect_sound_table(county: County, edit rng: Rng, stubs: Str = "") {
   write_file("r", outcome.stdout)
   check = run_command("r a {options}")
   expect outcome.exit_code == check.exit_code
-  messages: List<Text> = expected.blanks.map(((line, column)) => {
-    "rangecheck: new table, line {line}: {column} is left blank for you to fill\n"
-  })
-
   expect outcome.stderr
     == county.warnings()
-      + messages.join("")
+      + expected.blanks.map(((line, column)) => left_blank(line, column)).join("")
       + "rangecheck: applied {accepted.size.with_noun("edit", "edits")}\n"
       + check.stdout.lines()[..6].join("\n")
       + "\n"

@@ -1,17 +1,12 @@
 // These tests run the real main on counties that name a center which the table doesn't have.
-import server/scenarios { CommandResult, run_command, write_file }
-import ../main
+import server/scenarios { CommandResult, run_command }
+import ../testing/messages { new_center }
+import ../testing/runs { apply, with_rows }
 
-fn with_addresses(rows: Str, scene: fn()) {
-  ranges = "street,low,high,side,center\nMill Rd,1,999,both,North\nPier Rd,1,99,both,041\n"
-  addresses = "number,street,center\n{rows}"
-  scenarios.run(main.main, autostart: false, files: [("r", ranges), ("a", addresses)], scene)
-}
-
+const ranges = "Mill Rd,1,999,both,North\nPier Rd,1,99,both,041\n"
 const null_rows = "5,Mill Rd,NORTH\n11,Mill Rd,NULL\n901,Mill Rd,NULL\n"
 
-const null_warning = "rangecheck: a, line 3: center \"NULL\" isn't in the table. "
-  + "The county gives it 2 addresses, starting here\n"
+const null_warning = new_center(3, "NULL", 2)
 
 const null_edits = """
   edit,action,line,street,town,low,high,side,center,accept
@@ -23,7 +18,7 @@ const null_edits = """
   """
 
 test "a center that the table lacks is named, and its edit is drafted all the same" with scenarios {
-  with_addresses(null_rows, () => {
+  with_rows(ranges, null_rows, () => {
     expect run_command("r a --csv edits")
       == CommandResult { exit_code: 1, stdout: null_edits, stderr: null_warning }
     outcome = run_command("r a {each("", "--csv addresses")}")
@@ -32,16 +27,15 @@ test "a center that the table lacks is named, and its edit is drafted all the sa
 }
 
 test "--apply names it too, even if the new table has it" with scenarios {
-  with_addresses(null_rows, () => {
-    write_file("review.csv", null_edits.replace("NULL,", "NULL,yes"))
-    outcome = run_command("r a --apply review.csv")
+  with_rows(ranges, null_rows, () => {
+    outcome = apply(null_edits.replace("NULL,", "NULL,yes"))
     expect outcome.exit_code == 0 and outcome.stdout.contains("Mill Rd,11,901,both,NULL\n")
     expect outcome.stderr.starts_with("{null_warning}rangecheck: applied 1 edit\n")
   })
 }
 
 test "each is named once, in any spelling, and on any street" with scenarios {
-  with_addresses("1,Mill Rd,041\n\n1,Elm St,Nrth\n1,Pier Rd,41\n3,Mill Rd, NRTH\n", () => {
+  with_rows(ranges, "1,Mill Rd,041\n\n1,Elm St,Nrth\n1,Pier Rd,41\n3,Mill Rd, NRTH\n", () => {
     expect run_command("r a").stderr == """
       rangecheck: a, line 4: center "Nrth" isn't in the table. The county gives it 2 addresses, starting here
       rangecheck: a, line 5: center "41" isn't in the table. The county gives it 1 address, starting here

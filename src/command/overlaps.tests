@@ -1,16 +1,6 @@
 // These tests run the real main on tables whose rows overlap, on a simulated machine.
 import server/scenarios { CommandResult, run_command }
-import ../main
-
-// The texts are the files' rows, and the list's, without their headings.
-fn expect_edits(ranges: Str, addresses: Str, steps: Str, options: Str = "") {
-  table_file = "street,low,high,side,center\n{ranges}\n"
-  county_file = "number,street,center\n{addresses}\n"
-  stdout = "edit,action,line,street,town,low,high,side,center,accept\n{steps}\n"
-  scenarios.run(main.main, autostart: false, files: [("r", table_file), ("a", county_file)], () => {
-    expect run_command("r a --csv edits {options}") == CommandResult { exit_code: 1, stdout }
-  })
-}
+import ../testing/runs { expect_edits, with_files }
 
 test "a trim leaves a center the road between two addresses that it shares" with scenarios {
   ranges = """
@@ -183,7 +173,7 @@ test "the report names three of an address's rows, and the list names them all" 
 
     """
 
-  scenarios.run(main.main, autostart: false, files: [("r", ranges), ("a", addresses)], () => {
+  with_files(ranges, addresses, () => {
     expect run_command("r a") == CommandResult { exit_code: 1, stdout }
     expect run_command("r a --csv addresses").stdout.contains(
       ",North (line 2) and North (line 3) and North (line 4) and North (line 5) and North (line 6),"

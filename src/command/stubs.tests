@@ -1,11 +1,7 @@
 // These tests run the real main with --stubs, on a simulated machine.
-import server/scenarios { CommandResult, run_command, write_file }
-import ../main
-import ../testing/samples { warning }
-
-fn with_files(ranges: Str, addresses: Str, scene: fn()) {
-  scenarios.run(main.main, autostart: false, files: [("r", ranges), ("a", addresses)], scene)
-}
+import server/scenarios { CommandResult, run_command }
+import ../testing/messages { new_center, not_drafted }
+import ../testing/runs { apply, refusal, with_files }
 
 const mill_ranges = "street,low,high,side,center\nMILL RD,101,299,odd,North\n"
 const mill_addresses = "number,street,center\n105,Mill Road,Harbor\n291,Mill Road,Harbor\n"
@@ -32,7 +28,7 @@ test "a row that moves whole is still headed as a split" with scenarios {
 
   with_files(mill_ranges, mill_addresses, () => {
     expect run_command("r a --stubs {each("4", "004", "99999999999999999999")}")
-      == CommandResult { exit_code: 1, stdout, stderr: warning(2, "Harbor", 2) }
+      == CommandResult { exit_code: 1, stdout, stderr: new_center(2, "Harbor", 2) }
   })
 }
 
@@ -47,7 +43,7 @@ test "each end is judged by itself" with scenarios {
 
   with_files(mill_ranges, mill_addresses, () => {
     expect run_command("r a --stubs 3 --csv edits")
-      == CommandResult { exit_code: 1, stdout, stderr: warning(2, "Harbor", 2) }
+      == CommandResult { exit_code: 1, stdout, stderr: new_center(2, "Harbor", 2) }
   })
 }
 
@@ -82,7 +78,7 @@ test "whether a row is split by side is decided first" with scenarios {
 
   with_files(ranges, addresses, () => {
     expect run_command("r a --stubs 3 --csv edits")
-      == CommandResult { exit_code: 1, stdout, stderr: warning(2, "North", 4) }
+      == CommandResult { exit_code: 1, stdout, stderr: new_center(2, "North", 4) }
   })
 }
 
@@ -119,7 +115,7 @@ test "a piece in the middle stays, and so do the stubs of rivals" with scenarios
 
   with_files(ranges, addresses, () => {
     expect run_command("r a --stubs 5 --csv edits")
-      == CommandResult { exit_code: 1, stdout, stderr: warning(4, "Sheriff", 2) }
+      == CommandResult { exit_code: 1, stdout, stderr: new_center(4, "Sheriff", 2) }
   })
 }
 
@@ -148,7 +144,7 @@ test "the joined range can be extended" with scenarios {
 
   with_files(ranges, addresses, () => {
     expect run_command("r a --stubs 2 --csv edits")
-      == CommandResult { exit_code: 1, stdout, stderr: warning(2, "Harbor", 3) }
+      == CommandResult { exit_code: 1, stdout, stderr: new_center(2, "Harbor", 3) }
   })
 }
 
@@ -175,17 +171,12 @@ test "a review is applied with the N that it was listed with" with scenarios {
     """
 
   with_files(ranges, mill_addresses, () => {
-    write_file("review.csv", review)
-    applied = run_command("r a --ignore esn --stubs 4 --apply review.csv")
+    applied = apply(review, "--ignore esn --stubs 4")
     expect applied.exit_code == 0 and applied.stdout == stdout
     expect applied.stderr.starts_with("rangecheck: applied 1 edit\n")
 
-    refused =
-      run_command("r a --ignore esn {each("", "--stubs 0", "--stubs 3")} --apply review.csv")
-    expect refused.exit_code == 2 and refused.stdout == ""
-    expect refused.stderr.starts_with(
-      "rangecheck: review.csv, line 2: edit 1 isn't one that's drafted now"
-    )
+    expect apply(review, "--ignore esn {each("", "--stubs 0", "--stubs 3")}")
+      == refusal("review.csv, line 2: {not_drafted(1)}")
   })
 }
 
@@ -197,12 +188,8 @@ test "a review that's refused for want of its --stubs says so" with scenarios {
 
     """
 
-  stderr = "rangecheck: review.csv, line 2: edit 1 isn't one that's drafted now. "
-    + "Its rows or the other files have changed, or --stubs has. "
-    + "--stubs has to be as it was when the edits were listed. If it is, list the edits again\n"
   with_files(mill_ranges + "PIER RD,1,99,both,Harbor\n", mill_addresses, () => {
-    write_file("review.csv", review)
-    expect run_command("r a --apply review.csv") == CommandResult { exit_code: 2, stderr }
+    expect apply(review) == refusal("review.csv, line 2: {not_drafted(1)}")
   })
 }
 
@@ -214,9 +201,8 @@ test "0 is the same as leaving the option out" with scenarios {
 }
 
 test "N has to be a whole number" with scenarios {
-  stderr = "rangecheck: --stubs: must be a whole number, 0 or more (see --help)\n"
   with_files(mill_ranges, mill_addresses, () => {
     expect run_command("r a --stubs '{each("2.5", "-1", "+4", "four", "1e3", "1,000", " 4", "")}'")
-      == CommandResult { exit_code: 2, stderr }
+      == refusal("--stubs: must be a whole number, 0 or more (see --help)")
   })
 }

@@ -1,7 +1,8 @@
 // Small random counties, written out as the files that a user would have, and a plain model of
 // where their calls go. Nothing here uses the program's own code.
 import random { Rng }
-import ./samples
+import ./draws { pick }
+import ./messages
 
 // Each entry has the ways to write one name.
 const names: List<List<Text>> = [
@@ -21,8 +22,6 @@ const last_number = 16
 fn meaning(entries: [List<Text>], written: Str) -> Int {
   entries.find_where(entry => entry.has(written)) else panic("nobody wrote \"{written}\"")
 }
-
-fn pick(edit rng: Rng, choices: [Text]) -> Text { choices[rng.below(choices.size)] }
 
 fn any_of(edit rng: Rng, entries: [List<Text>]) -> Text {
   entry = rng.below(entries.size)
@@ -129,7 +128,7 @@ pub fn County.warnings(self) -> Text {
     spellings = centers[center_of(home.center)]
     if @rows.any(row => spellings.has(row.center)) { continue }
     if @homes[..at].any(earlier => spellings.has(earlier.center)) { continue }
-    out += samples.warning(at + 2, home.center, @homes.count(it => spellings.has(it.center)))
+    out += messages.new_center(at + 2, home.center, @homes.count(it => spellings.has(it.center)))
   }
 
   out

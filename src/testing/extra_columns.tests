@@ -1,6 +1,7 @@
 // Random columns that the program has no use for, and a plain model of which of them should stop a
 // run. Nothing here uses the program's own code.
 import random { Rng }
+import ./draws { pick }
 
 const exempt: List<Text> = ["unit", "apt", "apartment", "suite", "state"]
 const headings: List<Text> = ["city", "type", "pre dir", "", "town, or city"]
@@ -12,8 +13,6 @@ const others: List<Text> = ["Ash", "Y", "0", "-"]
 pub data Column { name: Text, cells: List<Text> }
 
 pub data Sheet { text: Text, extras: List<Column> }
-
-fn pick(edit rng: Rng, choices: [Text]) -> Text { choices[rng.below(choices.size)] }
 
 pub fn respell(edit rng: Rng, name: Str) -> Text {
   pick(edit rng, [name, name.upper_ascii(), " {name} "])

@@ -24,9 +24,3 @@ pub fn wanted(rows: [(Int, Str)]) -> List<points.Point> {
 pub fn show(ranges: [Range]) -> Text {
   ranges.map(it => "{it.side.name} {it.low}-{it.high} {it.center}").join(", ")
 }
-
-// The line on standard error for a center that only the county has, in a file "a".
-pub fn warning(line: Int, center: Str, count: Int) -> Text {
-  "rangecheck: a, line {line}: center \"{center}\" isn't in the table. "
-    + "The county gives it {count.with_noun("address", "addresses")}, starting here\n"
-}

@@ -2,6 +2,7 @@
 // of it. Nothing here uses the program's own code.
 import random { Rng }
 import ./counties { County, Row, center_of, number_in, row_in }
+import ./draws { pick }
 
 pub const unused: List<Text> = ["esn", "note", "spare"]
 
@@ -13,8 +14,6 @@ const notes: List<Text> = [
 data Piece { text: Text, row: Row? = none, cells: Map<Text, Text> = Map(), line: Int = 0 }
 
 pub type WrittenTable { county: County, columns: List<Text>, ending: Text, pieces: List<Piece> }
-
-fn pick(edit rng: Rng, choices: [Text]) -> Text { choices[rng.below(choices.size)] }
 
 fn quoted(cell: Str, is_forced: Bool = false) -> Text {
   is_needed = cell.has(',') or cell.has('"') or cell.has('\n')

@@ -1,0 +1,31 @@
+// Runs the real main on a simulated machine. The table is in a file "r", and the county's list in
+// "a". Tests that have aliases put them in "n".
+import server/scenarios { CommandResult, run_command, write_file }
+import ../main
+import ./messages { review_heading }
+
+pub fn with_files(ranges: Str, addresses: Str, scene: fn()) {
+  scenarios.run(main.main, autostart: false, files: [("r", ranges), ("a", addresses)], scene)
+}
+
+// Takes the files' rows, and supplies their usual headings.
+pub fn with_rows(ranges: Str, addresses: Str, scene: fn()) {
+  with_files("street,low,high,side,center\n{ranges}", "number,street,center\n{addresses}", scene)
+}
+
+// None of the texts has its headings. `steps` is what `--csv edits` should list, with no warning.
+pub fn expect_edits(ranges: Str, addresses: Str, steps: Str, options: Str = "") {
+  with_rows(ranges, addresses, () => {
+    expect run_command("r a --csv edits {options}")
+      == CommandResult { exit_code: 1, stdout: "{review_heading}{steps}\n" }
+  })
+}
+
+pub fn apply(review: Str, options: Str = "") -> CommandResult {
+  write_file("review.csv", review)
+  run_command("r a --apply review.csv {options}")
+}
+
+pub fn refusal(message: Str) -> CommandResult {
+  CommandResult { exit_code: 2, stderr: "rangecheck: {message}\n" }
+}
