@@ -1,11 +1,11 @@
 // These tests run the real main on a simulated machine.
-import csv
 import random
 import server/scenarios { CommandResult, run_command, write_file }
-import ./testing/counties { County, center_of, number_in, row_in }
+import ./testing/counties { County, center_of, row_in }
 import ./testing/extra_columns { Sheet }
+import ./testing/listings { Finding, Step }
 import ./testing/messages { all_agreeing }
-import ./testing/runs { refusal, with_files }
+import ./testing/runs { refusal, with_files, write_county }
 
 const mill_ranges = """
   street,low,high,side,center
@@ -278,9 +278,7 @@ test "a name can't run as a spreadsheet formula" with scenarios {
 }
 
 fn output_for(county: County, options: Str) -> Text {
-  write_file("r", county.ranges_file())
-  write_file("a", county.addresses_file())
-  write_file("n", county.aliases_file())
+  write_county(county)
   outcome = run_command("r a --aliases n {options}")
   all_agree = county.verdicts().all(verdict => verdict == "agreeing")
   expect outcome.exit_code == (if all_agree { 0 } else { 1 })
@@ -288,8 +286,8 @@ fn output_for(county: County, options: Str) -> Text {
   outcome.stdout
 }
 
-fn rows_for(county: County, listing: Str, options: Str) -> List<List<Text>> {
-  csv.rows(output_for(county, "--csv {listing} {options}"), ',')[1..]
+fn list_steps(county: County, options: Str) -> List<Step> {
+  listings.read_steps(output_for(county, "--csv edits {options}"))
 }
 
 fn single_spaced(line: Str) -> Text { line.words().list().join(" ") }
@@ -301,25 +299,32 @@ fn first_three(routed_to: Str) -> Text {
 }
 
 // The report has to say what the two listings do, and no more.
-fn expect_same_report(county: County, listed: [List<Text>], steps: [List<Text>], options: Str) {
+fn expect_same_report(county: County, findings: [Finding], steps: [Step], options: Str) {
   var lines: List<Text> = ["County addresses"]
   kinds = ["agreeing", "uncovered", "claimed twice", "misrouted"]
-  for kind in kinds { lines.push("{kind} {listed.count(row => row[2] == kind)}") }
+  for kind in kinds {
+    lines.push("{kind} {findings.count(row => row.verdict == kind)}")
+  }
+
   lines.push("total {county.homes.size}")
   for kind in kinds[1..] {
-    rows = listed.filter(row => row[2] == kind)
+    rows = findings.filter(row => row.verdict == kind)
     if rows.is_empty() { continue }
     lines.append(["Addresses {kind}", "line address county says routed to fix"])
     for row in rows {
-      lines.push("{row[0]} {row[1]} {row[3]} {first_three(row[4])} {row[5]}")
+      lines.push(
+        "{row.line} {row.address} {row.county_says} {first_three(row.routed_to)} {row.fix}"
+      )
     }
   }
 
-  for own in steps.chunks_by(step => step[0]) {
-    lines.push("Edit {own[0][0]}")
+  for own in steps.chunks_by(step => step.edit_number) {
+    lines.push("Edit {own[0].edit_number}")
     for step in own {
-      line = if step[2] == "" { "" } else { "(line {step[2]})" }
-      lines.push("{step[1]} {step[3]} {step[5]}-{step[6]} {step[7]} {step[8]} {line}")
+      line = if step.line is some(number) { "(line {number})" } else { "" }
+      lines.push(
+        "{step.action} {step.street} {step.low}-{step.high} {step.side} {step.center} {line}"
+      )
     }
   }
 
@@ -330,7 +335,7 @@ fn expect_same_report(county: County, listed: [List<Text>], steps: [List<Text>],
 }
 
 // Follows the accepted edits as they were printed, and looks at where calls go then.
-fn expect_safe_choice(county: County, listed: [List<Text>], accepted: [List<Text>]) {
+fn expect_safe_choice(county: County, findings: [Finding], accepted: [Step]) {
   edited = county.following(accepted)
   (before, after) = (county.calls(), edited.calls())
   for place, centers in before {
@@ -344,42 +349,48 @@ fn expect_safe_choice(county: County, listed: [List<Text>], accepted: [List<Text
     (was, now) = (county.centers_for(before, home), county.centers_for(after, home))
     wanted = center_of(home.center)
     if Set.of(was) == Set.of([wanted]) { expect Set.of(now) == Set.of([wanted]) }
-    if was == [wanted] or accepted.any(step => listed[at][5] == "edit {step[0]}") {
+    if was == [wanted] or accepted.any(step => findings[at].fix == "edit {step.edit_number}") {
       expect now == [wanted]
     }
   }
 }
 
 // An edit has the table's rows by line and then the added ones, and adds back none that it removes.
-fn expect_tidy_steps(county: County, steps: [List<Text>]) {
-  expect steps
-    == steps.sorted_by(step => if step[1] == "add" { Int.max_value() } else { number_in(step[2]) })
-  for gone in steps.filter(step => step[1] == "remove") {
-    expect not steps.any(step => step[1] == "add" and county.are_alike(row_in(gone), row_in(step)))
+fn expect_tidy_steps(county: County, steps: [Step]) {
+  expect steps.all(step => (step.line is none) == (step.action == "add"))
+  expect steps == steps.sorted_by(step => step.line else Int.max_value())
+  for gone in steps.filter(step => step.action == "remove") {
+    expect not steps.any(
+      step => step.action == "add" and county.are_alike(row_in(gone), row_in(step))
+    )
   }
 }
 
 fn expect_sound_output(county: County, edit rng: random.Rng, options: Str = "") {
-  listed = rows_for(county, "addresses", options)
-  steps = rows_for(county, "edits", options)
-  expect listed.map(row => number_in(row[0])) == List.filled_by(county.homes.size, at => at + 2)
-  expect listed.map(row => row[2]) == county.verdicts()
-  expect_same_report(county, listed, steps, options)
+  findings = listings.read_findings(output_for(county, "--csv addresses {options}"))
+  steps = list_steps(county, options)
+  expect findings.map(row => row.line) == List.filled_by(county.homes.size, at => at + 2)
+  expect findings.map(row => row.verdict) == county.verdicts()
+  expect_same_report(county, findings, steps, options)
 
-  proposals = steps.group_by(step => step[0]).values()
+  proposals = listings.by_edit(steps)
   for proposal in proposals {
     expect_tidy_steps(county, proposal)
-    expect_safe_choice(county, listed, proposal)
+    expect_safe_choice(county, findings, proposal)
   }
 
-  expect_safe_choice(county, listed, proposals.filter(_ => rng.below(2) == 0).flat_map(own => own))
-  expect_safe_choice(county, listed, steps)
+  expect_safe_choice(
+    county,
+    findings,
+    proposals.filter(_ => rng.below(2) == 0).flat_map(own => own),
+  )
+  expect_safe_choice(county, findings, steps)
 
   mended = county.following(steps)
   verdicts = mended.verdicts()
   for at, home in county.homes {
-    fix = listed[at][5]
-    if listed[at][2] == "agreeing" {
+    fix = findings[at].fix
+    if findings[at].verdict == "agreeing" {
       expect fix == ""
     } else if county.excuse(home) is some(excuse) {
       expect fix.starts_with("by hand") and fix.contains(excuse)
@@ -388,7 +399,7 @@ fn expect_sound_output(county: County, edit rng: random.Rng, options: Str = "") 
     }
   }
 
-  expect rows_for(mended, "edits", options).is_empty()
+  expect list_steps(mended, options).is_empty()
 }
 
 test "the printed edits mend counties that have towns, aliases and several spellings" (seed: u64)

@@ -2,9 +2,10 @@
 import csv
 import random { Rng }
 import server/scenarios { CommandResult, run_command, write_file }
-import ../testing/counties { County, Row, center_of, number_in }
+import ../testing/counties { County, Row, center_of }
+import ../testing/listings { ListedEdit, by_edit, number_in, read_steps }
 import ../testing/messages { applied, left_blank, new_center, not_drafted, review_heading }
-import ../testing/runs { apply, refusal, with_files }
+import ../testing/runs { apply, refusal, with_files, write_county }
 import ../testing/written_tables { WrittenTable }
 
 const coded_ranges = """
@@ -276,9 +277,13 @@ test "a table that couldn't be checked isn't printed" with scenarios {
   })
 }
 
+fn list_edits(options: Str) -> List<ListedEdit> {
+  by_edit(read_steps(run_command("r a {options} --csv edits").stdout))
+}
+
 // Marks the edits as a person might: renumbered, sorted anyhow, and with an answer on only some
 // rows.
-fn review_of(edit rng: Rng, drafted: [List<List<Text>>], accepted: [List<List<Text>>]) -> Text {
+fn review_of(edit rng: Rng, drafted: [ListedEdit], accepted: [ListedEdit]) -> Text {
   var numbers = List.filled_by(drafted.size, at => at + 1), lines = List<Text>()
   rng.shuffle(edit numbers)
   for at, steps in drafted {
@@ -286,7 +291,7 @@ fn review_of(edit rng: Rng, drafted: [List<List<Text>>], accepted: [List<List<Te
     sure = if accepted.has(steps) { rng.below(steps.size) } else { -1 }
     for position, step in steps {
       word = words[rng.below(if position == sure { 2 } else { 3 })]
-      lines.push("{numbers[at]},{step[1..9].join(",")},{word}\n")
+      lines.push(step.marked(numbers[at], word))
     }
   }
 
@@ -317,12 +322,10 @@ fn expect_no_harm(county: County, printed: Str) {
 
 fn expect_sound_table(county: County, edit rng: Rng, stubs: Str = "") {
   written = WrittenTable.draw(edit rng, county)
+  write_county(county)
   write_file("r", written.text())
-  write_file("a", county.addresses_file())
-  write_file("n", county.aliases_file())
   options = "--aliases n --ignore esn,note {stubs}"
-  listed = csv.rows(run_command("r a {options} --csv edits").stdout, ',')
-  drafted = listed[1..].group_by(step => step[0]).values()
+  drafted = list_edits(options)
   accepted = drafted.filter(_ => rng.below(4) > 0)
   outcome = apply(review_of(edit rng, drafted, accepted), options)
 
@@ -365,13 +368,10 @@ test "if only --stubs has changed, the table is the same or the refusal names th
   with_files("", "", () => {
     var rng = random.new(seed)
     county = County.draw(edit rng)
-    write_file("r", county.ranges_file())
-    write_file("a", county.addresses_file())
-    write_file("n", county.aliases_file())
+    write_county(county)
     var choices = ["--aliases n", "--aliases n --stubs 1", "--aliases n --stubs 9"]
     rng.shuffle(edit choices)
-    listed = csv.rows(run_command("r a {choices[0]} --csv edits").stdout, ',')
-    drafted = listed[1..].group_by(step => step[0]).values()
+    drafted = list_edits(choices[0])
     review = review_of(edit rng, drafted, drafted)
     outcome = apply(review, choices[1])
     if outcome.exit_code == 2 {

@@ -2,6 +2,7 @@
 // where their calls go. Nothing here uses the program's own code.
 import random { Rng }
 import ./draws { pick }
+import ./listings { Step }
 import ./messages
 
 // Each entry has the ways to write one name.
@@ -193,28 +194,28 @@ pub fn County.excuse(self, home: Home) -> Text? {
   if is_disputed { "more than one center" } else { none }
 }
 
-pub fn row_in(step: [Text]) -> Row {
-  [_, _, _, street, town, low, high, side, center, _] = step else panic("a step has 10 cells")
-  Row { street, town, low: number_in(low), high: number_in(high), side, center }
+pub fn row_in(step: Step) -> Row {
+  Step { street, town, low, high, side, center, .. } = step
+  Row { street, town, low, high, side, center }
 }
 
 // Does what a person would with these rows of `--csv edits`.
-pub fn County.following(self, steps: [List<Text>]) -> County {
+pub fn County.following(self, steps: [Step]) -> County {
   var gone = Set<Int>(), added = List<Row>()
   for step in steps {
-    (action, line, row) = (step[1], step[2], row_in(step))
-    if action == "add" {
+    row = row_in(step)
+    if step.action == "add" {
       added.push(row)
       continue
     }
 
-    at = number_in(line) - 2
+    at = (step.line else panic("a row of the table has a line")) - 2
     named = @rows[at]
     expect (row.street, row.town, center_of(row.center))
       == (named.street, named.town, center_of(named.center))
     expect meaning(sides, row.side) == meaning(sides, named.side)
     expect (row.low, row.high) == (named.low, named.high)
-    if action != "keep" { expect action == "remove" and gone.add(at) }
+    if step.action != "keep" { expect step.action == "remove" and gone.add(at) }
   }
 
   var rows = List<Row>()
@@ -224,5 +225,3 @@ pub fn County.following(self, steps: [List<Text>]) -> County {
 
   County { ..self, rows: rows + added }
 }
-
-pub fn number_in(cell: Str) -> Int { cell.to_int() else panic("\"{cell}\" isn't a number") }

@@ -2,6 +2,7 @@
 // "a". Tests that have aliases put them in "n".
 import server/scenarios { CommandResult, run_command, write_file }
 import ../main
+import ./counties { County }
 import ./messages { review_heading }
 
 pub fn with_files(ranges: Str, addresses: Str, scene: fn()) {
@@ -11,6 +12,12 @@ pub fn with_files(ranges: Str, addresses: Str, scene: fn()) {
 // Takes the files' rows, and supplies their usual headings.
 pub fn with_rows(ranges: Str, addresses: Str, scene: fn()) {
   with_files("street,low,high,side,center\n{ranges}", "number,street,center\n{addresses}", scene)
+}
+
+pub fn write_county(county: County) {
+  write_file("r", county.ranges_file())
+  write_file("a", county.addresses_file())
+  write_file("n", county.aliases_file())
 }
 
 // None of the texts has its headings. `steps` is what `--csv edits` should list, with no warning.

@@ -1,8 +1,9 @@
 // A random county's table as an untidy file, and a plain model of what applying edits should make
 // of it. Nothing here uses the program's own code.
 import random { Rng }
-import ./counties { County, Row, center_of, number_in, row_in }
+import ./counties { County, Row, center_of, row_in }
 import ./draws { pick }
+import ./listings { ListedEdit, Step }
 
 pub const unused: List<Text> = ["esn", "note", "spare"]
 
@@ -75,10 +76,10 @@ fn WrittenTable.share_a_number(self, a: Row, b: Row) -> Bool {
 // `blanks` has a line and a heading for each cell that should be named.
 pub data Expected { text: Text = "", blanks: List<(Int, Text)> = [] }
 
-fn WrittenTable.add_rows(self, edit out: Expected, steps: [List<Text>]) {
+fn WrittenTable.add_rows(self, edit out: Expected, steps: [Step]) {
   removed = lines_removed_by(steps)
   rows = @pieces.filter(piece => piece.row is not none)
-  for step in steps.filter(step => step[1] == "add") {
+  for step in steps.filter(step => step.action == "add") {
     added = row_in(step)
     var cells = used_cells(added)
     if rows[0].cells["side"].size == 1 { cells["side"] = added.side[..1].upper_ascii() }
@@ -101,12 +102,13 @@ fn WrittenTable.add_rows(self, edit out: Expected, steps: [List<Text>]) {
   }
 }
 
-fn lines_removed_by(steps: [List<Text>]) -> List<Int> {
-  steps.filter(step => step[1] == "remove").map(step => number_in(step[2]))
+fn lines_removed_by(steps: [Step]) -> List<Int> {
+  steps
+    .filter(step => step.action == "remove")
+    .map(step => step.line else panic("a row of the table has a line"))
 }
 
-// Each accepted edit is its rows of `--csv edits`.
-pub fn WrittenTable.applying(self, accepted: [List<List<Text>>]) -> Expected {
+pub fn WrittenTable.applying(self, accepted: [ListedEdit]) -> Expected {
   var out = Expected {}
   for piece in @pieces {
     if accepted.first_where(steps => lines_removed_by(steps).has(piece.line)) is some(steps) {
