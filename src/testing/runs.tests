@@ -5,6 +5,22 @@ import ../main
 import ./counties { County }
 import ./messages { review_heading }
 
+// Between them, these two files give each verdict.
+pub const mill_ranges = """
+  street,low,high,side,center
+  MILL RD,101,399,odd,North
+  MILL RD,391,499,odd,South
+  """
+
+pub const mill_addresses = """
+  number,street,center
+  101,Mill Road,North
+  201,Mill Road,South
+  395,Mill Road,South
+  501,Mill Road,South
+  101,North Mill Road,North
+  """
+
 pub fn with_files(ranges: Str, addresses: Str, scene: fn()) {
   scenarios.run(main.main, autostart: false, files: [("r", ranges), ("a", addresses)], scene)
 }
