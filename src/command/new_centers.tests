@@ -1,4 +1,4 @@
-// These tests run the real main on counties that name a center which the table doesn't have.
+// The warning for a center that the county has and the table doesn't.
 import server/scenarios { CommandResult, run_command }
 import ../testing/messages { new_center }
 import ../testing/runs { apply, with_rows }

@@ -1,6 +1,6 @@
-// These tests run the real main on tables whose rows overlap, on a simulated machine.
-import server/scenarios { CommandResult, run_command }
-import ../testing/runs { expect_edits, with_files }
+// The edits that are drafted where rows overlap.
+import server/scenarios
+import ../testing/runs { expect_edits, steps_with_alias, with_files }
 
 test "a trim leaves a center the road between two addresses that it shares" with scenarios {
   ranges = """
@@ -141,42 +141,33 @@ test "a stub stays whole if another row has some of it, unless that's for anothe
   expect_edits(ranges, addresses, steps, "--stubs 4")
 }
 
-test "the report names three of an address's rows, and the list names them all" with scenarios {
-  ranges = "street,low,high,side,center\n"
-    + "Driveway,0,0,both,North\n".repeat(5)
-    + "Mill Rd,1,99,both,North\n".repeat(3)
-  addresses = "number,street,center\n0,Driveway,North\n5,Mill Rd,North\n"
-  stdout = """
-    County addresses
-    agreeing       0
-    uncovered      0
-    claimed twice  2
-    misrouted      0
-    total          2
+test "a row that comes out the same is kept, as it was written" with scenarios {
+  street = each("N MAIN ST", "North Main Street")
+  ranges = [
+    "COUNTY FARM RD,1,99,both,North",
+    "ORCHARD LN,1,99,both,North",
+    "N MAIN ST,1,120,both,North",
+    "{street},100,299,both,Harbor",
+  ]
 
-    Addresses claimed twice
-    line  address     county says  routed to                                                        fix
-       2  0 Driveway  North        North (line 2) and North (line 3) and North (line 4) and 2 more  edit 1
-       3  5 Mill Rd   North        North (line 7) and North (line 8) and North (line 9)             edit 2
+  with_files("", "", () => {
+    expect steps_with_alias(ranges, ["5,Orchard Lane,North", "110,North Main Street,Harbor"]) == [
+      "1,remove,2,COUNTY FARM RD,,1,99,both,North,",
+      "1,keep,3,ORCHARD LN,,1,99,both,North,",
+      "2,remove,4,N MAIN ST,,1,120,both,North,",
+      "2,keep,5,{street},,100,299,both,Harbor,",
+      "2,add,,N MAIN ST,,1,99,both,North,",
+    ]
+  })
+}
 
-    Edit 1: trim Driveway, to fix 1 address
-      keep    Driveway  0-0  both  North  (line 2)
-      remove  Driveway  0-0  both  North  (line 3)
-      remove  Driveway  0-0  both  North  (line 4)
-      remove  Driveway  0-0  both  North  (line 5)
-      remove  Driveway  0-0  both  North  (line 6)
-
-    Edit 2: trim Mill Rd, to fix 1 address
-      keep    Mill Rd  1-99  both  North  (line 7)
-      remove  Mill Rd  1-99  both  North  (line 8)
-      remove  Mill Rd  1-99  both  North  (line 9)
-
-    """
-
-  with_files(ranges, addresses, () => {
-    expect run_command("r a") == CommandResult { exit_code: 1, stdout }
-    expect run_command("r a --csv addresses").stdout.contains(
-      ",North (line 2) and North (line 3) and North (line 4) and North (line 5) and North (line 6),"
-    )
+test "and so is one whose ends aren't on its side" with scenarios {
+  ranges = ["MILL RD,0,100,odd,North", "MILL RD,91,199,odd,Harbor"]
+  with_files("", "", () => {
+    expect steps_with_alias(ranges, ["95,Mill Rd,North"]) == [
+      "1,keep,2,MILL RD,,0,100,odd,North,",
+      "1,remove,3,MILL RD,,91,199,odd,Harbor,",
+      "1,add,,MILL RD,,101,199,odd,Harbor,",
+    ]
   })
 }

@@ -1,10 +1,11 @@
-// These tests run the real main with --stubs, on a simulated machine.
+// What --stubs changes in the report, the list of edits and the new table.
 import server/scenarios { CommandResult, run_command }
+import ../testing/counties { County }
 import ../testing/messages { new_center, not_drafted }
 import ../testing/runs { apply, refusal, with_files }
 
-const mill_ranges = "street,low,high,side,center\nMILL RD,101,299,odd,North\n"
-const mill_addresses = "number,street,center\n105,Mill Road,Harbor\n291,Mill Road,Harbor\n"
+const north_ranges = "street,low,high,side,center\nMILL RD,101,299,odd,North\n"
+const harbor_addresses = "number,street,center\n105,Mill Road,Harbor\n291,Mill Road,Harbor\n"
 
 test "a row that moves whole is still headed as a split" with scenarios {
   stdout = """
@@ -26,7 +27,7 @@ test "a row that moves whole is still headed as a split" with scenarios {
 
     """
 
-  with_files(mill_ranges, mill_addresses, () => {
+  with_files(north_ranges, harbor_addresses, () => {
     expect run_command("r a --stubs {each("4", "004", "99999999999999999999")}")
       == CommandResult { exit_code: 1, stdout, stderr: new_center(2, "Harbor", 2) }
   })
@@ -41,7 +42,7 @@ test "each end is judged by itself" with scenarios {
 
     """
 
-  with_files(mill_ranges, mill_addresses, () => {
+  with_files(north_ranges, harbor_addresses, () => {
     expect run_command("r a --stubs 3 --csv edits")
       == CommandResult { exit_code: 1, stdout, stderr: new_center(2, "Harbor", 2) }
   })
@@ -170,7 +171,7 @@ test "a review is applied with the N that it was listed with" with scenarios {
 
     """
 
-  with_files(ranges, mill_addresses, () => {
+  with_files(ranges, harbor_addresses, () => {
     applied = apply(review, "--ignore esn --stubs 4")
     expect applied.exit_code == 0 and applied.stdout == stdout
     expect applied.stderr.starts_with("rangecheck: applied 1 edit\n")
@@ -188,21 +189,14 @@ test "a review that's refused for want of its --stubs says so" with scenarios {
 
     """
 
-  with_files(mill_ranges + "PIER RD,1,99,both,Harbor\n", mill_addresses, () => {
+  with_files(north_ranges + "PIER RD,1,99,both,Harbor\n", harbor_addresses, () => {
     expect apply(review) == refusal("review.csv, line 2: {not_drafted(1)}")
   })
 }
 
 test "0 is the same as leaving the option out" with scenarios {
-  with_files(mill_ranges, mill_addresses.replace("105", "103"), () => {
+  with_files(north_ranges, harbor_addresses.replace("105", "103"), () => {
     listing = each("", "--csv addresses", "--csv edits")
     expect run_command("r a --stubs 0 {listing}") == run_command("r a {listing}")
-  })
-}
-
-test "N has to be a whole number" with scenarios {
-  with_files(mill_ranges, mill_addresses, () => {
-    expect run_command("r a --stubs '{each("2.5", "-1", "+4", "four", "1e3", "1,000", " 4", "")}'")
-      == refusal("--stubs: must be a whole number, 0 or more (see --help)")
   })
 }

@@ -44,6 +44,14 @@ pub fn expect_edits(ranges: Str, addresses: Str, steps: Str, options: Str = "") 
   })
 }
 
+// Returns the steps that are drafted where County Farm Rd has become Orchard Ln.
+pub fn steps_with_alias(ranges: [Str], addresses: [Str]) -> List<Text> {
+  write_file("r", "street,low,high,side,center\n{ranges.join("\n")}")
+  write_file("a", "number,street,center\n{addresses.join("\n")}")
+  write_file("n", "former,current\nCounty Farm Road,Orchard Lane\n")
+  run_command("r a --aliases n --csv edits").stdout.lines()[1..].map(line => "{line}")
+}
+
 pub fn apply(review: Str, options: Str = "") -> CommandResult {
   write_file("review.csv", review)
   run_command("r a --apply review.csv {options}")
