@@ -37,12 +37,12 @@ test "an unused cell comes from the removed rows with its center and one of its 
   expect code_for(range(:odd, 99, 99, "North"), [4]) == "043"
 }
 
-test "it's left blank if those rows differ" {
+test "an unused cell is left blank if the removed rows that it would come from differ" {
   expect code_for(range(:odd, 1, 99, "North"), [2, 4]) is none
   expect code_for(range(:both, 1, 2, "North"), [2, 3]) is none
 }
 
-test "without such rows, it comes from all of the center's, if they're the same" {
+test "with no removed row to copy, an unused cell is what all of the center's rows have" {
   expect code_for(range(:odd, 1, 9, "Harbor"), [2]) == "051"
   expect code_for(range(:odd, 1, 9, "Bay"), [2]) == ""
   expect code_for(range(:odd, 201, 209, "North"), [2]) is none

@@ -153,7 +153,9 @@ test "aliases are refused, or join streets, just when a plain list of them says 
 }
 
 // A long list is nearly always refused, so these are short.
-test "and likewise for many short lists" (seed: u64) {
+test "short lists of aliases are refused, or join streets, just when a plain list says so" (
+  seed: u64,
+) {
   var rng = random.new(seed)
   for _ in 0..30 {
     var rows = List<Alias>()

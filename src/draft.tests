@@ -269,7 +269,7 @@ test "edits fix what they say and harm nothing, whichever are accepted" (
 
 // Generated lists are mostly overlaps and disputes, so these towns have short ranges, and centers
 // that come in runs.
-test "and likewise in towns with gaps and boundaries" {
+test "edits fix what they say and harm nothing, in towns with gaps and boundaries" {
   var rng = random.new(1)
   for town in 0..3000 {
     var ranges = List<Range>(), addresses = List<Address>()

@@ -11,7 +11,7 @@ fn range_mistakes(text: Str, ignored: [Text] = []) -> List<Text> {
   mistakes_in(() => { _ = read_ranges(text, edit names, ignored) })
 }
 
-test "house numbers" {
+test "a house number has up to 18 digits, and then perhaps a letter or a half" {
   expect house_number(each("12", "012", "12A", "12 b", "12-C", "12 1/2", "12½")) == 12
   expect house_number(each("A", "-12", "+12", "12-14", "12 14", "12.5", "121/2", "1e5", "12-"))
     is none

@@ -18,7 +18,7 @@ test "an option that's given twice is refused, and named" with scenarios {
   })
 }
 
-test "N has to be a whole number" with scenarios {
+test "the N of --stubs has to be a whole number" with scenarios {
   with_files(mill_ranges, mill_addresses, () => {
     expect run_command("r a --stubs '{each("2.5", "-1", "+4", "four", "1e3", "1,000", " 4", "")}'")
       == refusal("--stubs: must be a whole number, 0 or more (see --help)")

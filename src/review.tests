@@ -43,7 +43,7 @@ test "an edit is accepted if some row says yes, and refused if another says no" 
   }
 }
 
-test "any other word is refused" {
+test "an answer that isn't yes, no or blank is refused" {
   word = each("x", "ok", "yes?", "1", "true", "nope")
   expect mistakes_in(split_rows(1, [each("", "yes", "no"), word, ""]))
     == ["3: accept is \"{word}\", but should be yes, no or blank"]
@@ -78,7 +78,7 @@ test "an accepted edit is refused if any cell of a step has changed" {
   expect chosen_by(["1,{changed},{each("no", "")}"] + rest).is_empty()
 }
 
-test "or if a step is missing, repeated or from another edit" {
+test "an accepted edit is refused if a step is missing, repeated or from another edit" {
   rows = split_rows(1)
   expect mistakes_in(each(rows[..2], rows + [rows[2]], rows + ["1,add,,Mill Rd,,2,2,even,=B,"]))
     == ["2: {not_drafted(1)}"]

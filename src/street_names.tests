@@ -12,7 +12,7 @@ test "abbreviations, case and punctuation don't matter" {
   expect is_same("CAÑON RD", "Can\u{303}on Road")
 }
 
-test "nor do a word processor's dashes and quotes, brackets, or initials that run on" {
+test "a word processor's dashes and quotes, brackets, and initials that run on don't matter" {
   expect is_same("Wilkes-Barre Tpke", "Wilkes–Barre Tpke")
   expect is_same("O'Brien Rd", each("O‘Brien Rd", "O`Brien Rd", "O´Brien Rd", "OʼBrien Rd"))
   expect is_same("Kaʻahumanu Ave", "Kaahumanu Ave")
@@ -42,7 +42,7 @@ test "the space after initials can be left out" {
   expect is_same("{before.replace(". ", ".")}{initials}{after}", "{before}{initials} {after}")
 }
 
-test "other differences do" {
+test "names that differ by a word or a number are different streets" {
   expect not is_same("Mill Road", each("Mill Lane", "Mill", "Old Mill Road", "Mills Road"))
   expect not is_same("Route 15", each("Route 1.5", "Route 1-5"))
 }

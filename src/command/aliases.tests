@@ -56,7 +56,7 @@ test "an edit keeps a street's current name, whichever row comes first" with sce
   })
 }
 
-test "and whichever center wins" with scenarios {
+test "an edit keeps a street's current name, whichever center gets the overlap" with scenarios {
   ranges = ["COUNTY FARM RD,1,99,both,North", "ORCHARD LN,90,199,both,Harbor"]
   removals: List<Text> = [
     "1,remove,2,COUNTY FARM RD,,1,99,both,North,",

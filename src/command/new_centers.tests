@@ -26,7 +26,7 @@ test "a center that the table lacks is named, and its edit is drafted all the sa
   })
 }
 
-test "--apply names it too, even if the new table has it" with scenarios {
+test "--apply names a center that the old table lacks, even if the new one has it" with scenarios {
   with_rows(ranges, null_rows, () => {
     outcome = apply(null_edits.replace("NULL,", "NULL,yes"))
     expect outcome.exit_code == 0 and outcome.stdout.contains("Mill Rd,11,901,both,NULL\n")
@@ -34,7 +34,8 @@ test "--apply names it too, even if the new table has it" with scenarios {
   })
 }
 
-test "each is named once, in any spelling, and on any street" with scenarios {
+test "each center that the table lacks is named once, in any spelling, and on any street"
+    with scenarios {
   with_rows(ranges, "1,Mill Rd,041\n\n1,Elm St,Nrth\n1,Pier Rd,41\n3,Mill Rd, NRTH\n", () => {
     expect run_command("r a").stderr == """
       rangecheck: a, line 4: center "Nrth" isn't in the table. The county gives it 2 addresses, starting here

@@ -33,7 +33,8 @@ test "a trim leaves a center the road between two addresses that it shares" with
   expect_edits(ranges, addresses, steps)
 }
 
-test "and the road between two addresses that agree" with scenarios {
+test "a trim leaves a center the road between two of another's addresses that agree"
+    with scenarios {
   ranges = """
     Mill Rd,1,100,both,North
     Mill Rd,100,200,both,Harbor
@@ -161,7 +162,7 @@ test "a row that comes out the same is kept, as it was written" with scenarios {
   })
 }
 
-test "and so is one whose ends aren't on its side" with scenarios {
+test "a row that comes out the same is kept, even if its ends aren't on its side" with scenarios {
   ranges = ["MILL RD,0,100,odd,North", "MILL RD,91,199,odd,Harbor"]
   with_files("", "", () => {
     expect steps_with_alias(ranges, ["95,Mill Rd,North"]) == [

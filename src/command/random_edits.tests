@@ -138,7 +138,9 @@ test "the printed edits mend counties that have towns, aliases and several spell
   })
 }
 
-test "and so do those with --stubs, which changes no verdict or count" (seed: u64) with scenarios {
+test "the printed edits mend counties with --stubs too, which changes no verdict or count" (
+  seed: u64,
+) with scenarios {
   with_files("", "", () => {
     var rng = random.new(seed)
     for _ in 0..3 {

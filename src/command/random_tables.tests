@@ -84,7 +84,9 @@ test "any choice of edits gives the model's table, and the counts that checking 
   })
 }
 
-test "and likewise with --stubs" (seed: u64) with scenarios {
+test "with --stubs, any choice of edits gives the model's table, and that table's counts" (
+  seed: u64,
+) with scenarios {
   with_files("", "", () => {
     var rng = random.new(seed)
     for _ in 0..3 {

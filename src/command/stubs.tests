@@ -7,7 +7,7 @@ import ../testing/runs { apply, refusal, with_files }
 const north_ranges = "street,low,high,side,center\nMILL RD,101,299,odd,North\n"
 const harbor_addresses = "number,street,center\n105,Mill Road,Harbor\n291,Mill Road,Harbor\n"
 
-test "a row that moves whole is still headed as a split" with scenarios {
+test "a row that moves whole with its stubs is headed as a split" with scenarios {
   stdout = """
     County addresses
     agreeing       0
@@ -33,7 +33,7 @@ test "a row that moves whole is still headed as a split" with scenarios {
   })
 }
 
-test "each end is judged by itself" with scenarios {
+test "the stub at each end of a row is judged by itself" with scenarios {
   stdout = """
     edit,action,line,street,town,low,high,side,center,accept
     1,remove,2,MILL RD,,101,299,odd,North,
@@ -48,7 +48,7 @@ test "each end is judged by itself" with scenarios {
   })
 }
 
-test "whether a row is split by side is decided first" with scenarios {
+test "whether a row is split by side is decided before its stubs move" with scenarios {
   ranges = """
     street,low,high,side,center
     OAK ST,1,99,both,Harbor
@@ -120,7 +120,7 @@ test "a piece in the middle stays, and so do the stubs of rivals" with scenarios
   })
 }
 
-test "the joined range can be extended" with scenarios {
+test "a range that has taken a stub can be extended" with scenarios {
   ranges = """
     street,low,high,side,center
     MILL RD,101,199,odd,North
@@ -149,7 +149,7 @@ test "the joined range can be extended" with scenarios {
   })
 }
 
-test "a review is applied with the N that it was listed with" with scenarios {
+test "a review is applied with the --stubs that it was listed with" with scenarios {
   ranges = """
     street,low,high,side,center,ESN
     MILL RD,101,299,O,North,011
@@ -194,7 +194,7 @@ test "a review that's refused for want of its --stubs says so" with scenarios {
   })
 }
 
-test "0 is the same as leaving the option out" with scenarios {
+test "--stubs 0 is the same as leaving the option out" with scenarios {
   with_files(north_ranges, harbor_addresses.replace("105", "103"), () => {
     listing = each("", "--csv addresses", "--csv edits")
     expect run_command("r a --stubs 0 {listing}") == run_command("r a {listing}")
