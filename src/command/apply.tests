@@ -1,7 +1,7 @@
 // The table that --apply prints, and the reviews that it refuses.
 import server/scenarios { CommandResult, run_command, write_file }
 import ../testing/messages { applied, left_blank, new_center, not_drafted, review_heading }
-import ../testing/runs { apply, refusal, with_files }
+import ../testing/runs { apply, refusal, with_files, with_rows }
 
 const coded_ranges = """
   street,low,high,side,center,esn,state
@@ -226,6 +226,14 @@ test "an edit is refused if its rows have moved" with scenarios {
   with_files(coded_ranges.replace("state\n", "state\n\n"), coded_addresses, () => {
     review = coded_review.replace("Harbor,Y", "Harbor,")
     expect apply(review, "--ignore esn,state") == refusal("review.csv, line 2: {not_drafted(1)}")
+  })
+}
+
+test "an edit can't be accepted under two numbers" with scenarios {
+  step = "add,,Mill Rd,,2,2,even,North,yes\n"
+  with_rows("Mill Rd,1,99,odd,North\n", "2,Mill Rd,North\n", () => {
+    expect apply("{review_heading}1,{step}2,{step}")
+      == refusal("review.csv, line 3: edit 2 is the same as edit 1, and both are accepted")
   })
 }
 

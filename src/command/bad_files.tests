@@ -1,6 +1,6 @@
 // Files and rows that can't be read, and so mean no report.
 import server/scenarios { run_command, write_file }
-import ../testing/runs { mill_addresses, mill_ranges, refusal, with_files }
+import ../testing/runs { mill_addresses, mill_ranges, refusal, with_files, with_rows }
 
 test "a bad row or a missing file means no report" with scenarios {
   with_files(mill_ranges, "number,street,center\n1,Mill Rd,\n3,Mill Rd,North\n5,,North", () => {
@@ -28,13 +28,13 @@ test "a county list with no addresses is refused" with scenarios {
   })
 }
 
+const ends_in_direction = "number is \"11 S\", which may end in the street's direction. "
+  + "Move that into the street's name, or write a unit without the space"
+
 test "11 S on Main St isn't passed as 11 Main St" with scenarios {
   ranges = "street,low,high,side,center\nMAIN ST,1,99,both,A\nS MAIN ST,1,99,both,B\n"
   with_files(ranges, "number,street,center\n11 S,Main St,A\n", () => {
-    expect run_command("r a") == refusal(
-      "a, line 2: number is \"11 S\", which may end in the street's direction. "
-        + "Move that into the street's name, or write a unit without the space"
-    )
+    expect run_command("r a") == refusal("a, line 2: {ends_in_direction}")
   })
 }
 
@@ -59,5 +59,15 @@ test "a row that isn't UTF-8 is named" with scenarios {
   with_files(mill_ranges, "", () => {
     write_file("a", concat(["number,street,center\n1,Cañon Rd,A\n3,Ca", [0xf1], "on Rd,A\n"]))
     expect run_command("r a") == refusal("a, line 3: it isn't UTF-8 text")
+  })
+}
+
+test "each house number that could mean several things is named" with scenarios {
+  addresses = "5,Mill Rd,North\n11 S,Mill Rd,North\n12-14,Mill Rd,North\n"
+  with_rows("Mill Rd,1,99,both,North\n", addresses, () => {
+    expect run_command("r a") == refusal(
+      "a, line 3: {ends_in_direction}\nrangecheck: a, line 4: number is \"12-14\", "
+        + "but should be a house number such as 12, 12A or 12 1/2"
+    )
   })
 }

@@ -172,3 +172,68 @@ test "a row that comes out the same is kept, even if its ends aren't on its side
     ]
   })
 }
+
+test "the sides are redrawn apart around several held numbers, but not around one" with scenarios {
+  ranges = """
+    Mill Rd,1,99,both,North
+    Mill Rd,41,49,odd,North
+    Oak St,1,99,both,North
+    Oak St,41,41,odd,North
+    Pier Rd,1,99,both,Harbor
+    """
+
+  addresses = """
+    1,Mill Rd,Harbor
+    2,Mill Rd,Harbor
+    98,Mill Rd,Harbor
+    99,Mill Rd,Harbor
+    1,Oak St,Harbor
+    2,Oak St,Harbor
+    98,Oak St,Harbor
+    99,Oak St,Harbor
+    """
+
+  steps = """
+    1,remove,2,Mill Rd,,1,99,both,North,
+    1,add,,Mill Rd,,1,39,odd,Harbor,
+    1,add,,Mill Rd,,41,49,odd,North,
+    1,add,,Mill Rd,,51,99,odd,Harbor,
+    1,add,,Mill Rd,,2,98,even,Harbor,
+    2,remove,4,Oak St,,1,99,both,North,
+    2,add,,Oak St,,1,40,both,Harbor,
+    2,add,,Oak St,,41,41,both,North,
+    2,add,,Oak St,,42,99,both,Harbor,
+    """
+
+  expect_edits(ranges, addresses, steps)
+}
+
+test "an overlap ends at one boundary, and a disputed number keeps its center" with scenarios {
+  ranges = """
+    Mill Rd,1,100,both,North
+    Mill Rd,90,200,both,Harbor
+    Oak St,1,5,odd,North
+    """
+
+  addresses = """
+    92,Mill Rd,North
+    96,Mill Rd,Harbor
+    1,Oak St,Harbor
+    3A,Oak St,North
+    3B,Oak St,Harbor
+    5,Oak St,Harbor
+    """
+
+  steps = """
+    1,remove,2,Mill Rd,,1,100,both,North,
+    1,remove,3,Mill Rd,,90,200,both,Harbor,
+    1,add,,Mill Rd,,1,95,both,North,
+    1,add,,Mill Rd,,96,200,both,Harbor,
+    2,remove,4,Oak St,,1,5,odd,North,
+    2,add,,Oak St,,1,1,odd,Harbor,
+    2,add,,Oak St,,3,3,odd,North,
+    2,add,,Oak St,,5,5,odd,Harbor,
+    """
+
+  expect_edits(ranges, addresses, steps)
+}

@@ -1,7 +1,8 @@
 // How the report and the two --csv lists are laid out.
 import server/scenarios { CommandResult, run_command, write_file }
 import ../testing/counties { County }
-import ../testing/runs { mill_addresses, mill_ranges, with_files }
+import ../testing/messages { new_center }
+import ../testing/runs { mill_addresses, mill_ranges, with_files, with_rows }
 
 test "the report counts every address, lists those that don't agree, and drafts edits"
     with scenarios {
@@ -150,5 +151,80 @@ test "a name can't send codes to the terminal" with scenarios {
 test "a name can't run as a spreadsheet formula" with scenarios {
   with_files(mill_ranges, "number,street,center\n101,Mill Rd,=1+1\n", () => {
     expect run_command("r a --csv {each("addresses", "edits")}").stdout.contains("'=1+1")
+  })
+}
+
+test "the report gives each reason for leaving an address to a person" with scenarios {
+  ranges = """
+    MILL RD,101,399,odd,North
+    N MAIN ST,1,99,both,Harbor
+    """
+
+  addresses = """
+    101,Mill Road,North
+    405,Mill Road,North
+    10,S Main St,Harbor
+    12A,N Main St,Harbor
+    12B,N Main St,North
+    """
+
+  stdout = """
+    County addresses
+    agreeing       2
+    uncovered      2
+    claimed twice  0
+    misrouted      1
+    total          5
+
+    Addresses uncovered
+    line  address        county says  routed to  fix
+       3  405 Mill Road  North        nowhere    edit 1
+       4  10 S Main St   Harbor       nowhere    by hand: the table has no such street, so add an alias or a range
+
+    Addresses misrouted
+    line  address        county says  routed to        fix
+       6  12B N Main St  North        Harbor (line 3)  by hand: the county gives this number more than one center
+
+    Edit 1: extend MILL RD, to fix 1 address
+      remove  MILL RD  101-399  odd  North  (line 2)
+      add     MILL RD  101-405  odd  North
+
+    """
+
+  with_rows(ranges, addresses, () => {
+    expect run_command("r a") == CommandResult { exit_code: 1, stdout }
+  })
+}
+
+test "the list has addresses as the county wrote them, and centers as the table did"
+    with scenarios {
+  ranges = """
+    ST JOHNS LN,1,99,B,North
+    E ST,1,99,B,North
+    Driveway,0,0,B,North
+    Driveway,0,0,B,North
+    Driveway,0,0,B,North
+    Driveway,0,0,B,North
+    """
+
+  addresses = """
+    12 1/2,Saint John's Lane,north
+    5,East Street,North
+    7,E Street,Bay
+    0,Driveway,North
+    """
+
+  stdout = """
+    line,address,verdict,county says,routed to,fix
+    2,12 1/2 Saint John's Lane,agreeing,North,North (line 2),
+    3,5 East Street,uncovered,North,nowhere,"by hand: the table has no such street, so add an alias or a range"
+    4,7 E Street,misrouted,Bay,North (line 3),edit 1
+    5,0 Driveway,claimed twice,North,North (line 4) and North (line 5) and North (line 6) and North (line 7),edit 2
+
+    """
+
+  with_rows(ranges, addresses, () => {
+    expect run_command("r a --csv addresses")
+      == CommandResult { exit_code: 1, stdout, stderr: new_center(4, "Bay", 1) }
   })
 }

@@ -2,7 +2,7 @@
 import server/scenarios { CommandResult, run_command }
 import ../testing/counties { County }
 import ../testing/messages { new_center, not_drafted }
-import ../testing/runs { apply, refusal, with_files }
+import ../testing/runs { apply, expect_edits, refusal, with_files }
 
 const north_ranges = "street,low,high,side,center\nMILL RD,101,299,odd,North\n"
 const harbor_addresses = "number,street,center\n105,Mill Road,Harbor\n291,Mill Road,Harbor\n"
@@ -199,4 +199,25 @@ test "--stubs 0 is the same as leaving the option out" with scenarios {
     listing = each("", "--csv addresses", "--csv edits")
     expect run_command("r a --stubs 0 {listing}") == run_command("r a {listing}")
   })
+}
+
+test "a stub with an address that's right stays, however large N is" with scenarios {
+  ranges = """
+    Mill Rd,101,299,odd,North
+    Pier Rd,1,99,both,Harbor
+    """
+
+  addresses = """
+    101,Mill Rd,North
+    111,Mill Rd,Harbor
+    291,Mill Rd,Harbor
+    """
+
+  steps = """
+    1,remove,2,Mill Rd,,101,299,odd,North,
+    1,add,,Mill Rd,,101,109,odd,North,
+    1,add,,Mill Rd,,111,299,odd,Harbor,
+    """
+
+  expect_edits(ranges, addresses, steps, "--stubs 99")
 }
