@@ -1,9 +1,9 @@
 // Drafts the edits for the whole table, and says what becomes of each address that doesn't agree.
 import ./edits { Edit }
 import ./extensions
-import ./points { Point }
 import ./routing { Address, Range, RoutingTable, StreetId, Verdict }
 import ./splits
+import ./streets { Street, points_between }
 import ./stretches
 
 pub type Remedy =
@@ -73,44 +73,49 @@ fn as_in_table(redrawn: Range, group: [Range]) -> Range {
 }
 
 // Returns what should replace one group of the street's ranges. Rivals keep their stubs.
-fn split(group: [Range], ranges: [Range], wanted: [Point], stub_limit: Int) -> List<Range> {
-  proved require points.are_in_order(wanted), every row in group { ranges.has(row) }
+fn split(group: [Range], street: Street, stub_limit: Int) -> List<Range> {
+  proved require every row in group { street.ranges.has(row) }
   claim routing.loses_no_number(group, result)
-  claim splits.moves_no_held_number(group, result, ranges)
+  claim splits.moves_no_held_number(group, result, street.ranges)
   claim splits.moves_only_short_pieces(
-    splits.redraw(group, ranges, wanted),
+    splits.redraw(group, street),
     result,
-    wanted,
+    street.points,
     stub_limit,
   )
 
-  pieces = splits.redraw(group, ranges, wanted)
+  pieces = splits.redraw(group, street)
   if stub_limit == 0 or pieces.size < 2 { return pieces }
   [row] = group else return pieces
-  if splits.has_rival(row, ranges, wanted) { return pieces }
-  splits.move_stubs(row, pieces, wanted, stretches.held_ranges(group, ranges), stub_limit)
+  if splits.has_rival(row, street) { return pieces }
+  splits.move_stubs(
+    row,
+    pieces,
+    street.points,
+    stretches.held_ranges(group, street.ranges),
+    stub_limit,
+  )
 }
 
 // Returns an edit for each group of ranges that changes, and one more for any new ranges. No range
 // is in two of them.
-fn street_edits(street: StreetId, ranges: [Range], wanted: [Point], stub_limit: Int) -> List<Edit> {
-  proved require points.are_in_order(wanted)
+fn street_edits(id: StreetId, street: Street, stub_limit: Int) -> List<Edit> {
   claim edits.keep_every_number(result)
 
-  if ranges.is_empty() { return [] }
+  if street.ranges.is_empty() { return [] }
 
-  var groups = splits.rival_groups(ranges, wanted)
+  var groups = splits.rival_groups(street)
   var redrawn = List<Range>(), owners = List<Int>()
   for owner, group in groups {
     invariant owners.size == redrawn.size
     invariant own_their_numbers(groups[..owner], redrawn, owners)
 
-    redrawn.append(split(group, ranges, wanted, stub_limit))
+    redrawn.append(split(group, street, stub_limit))
     owners.grow_to(redrawn.size, owner)
   }
 
   // Splitting comes first, so that a piece which has just changed center can be extended.
-  extensions.cover(edit redrawn, wanted)
+  extensions.cover(edit redrawn, street.points)
   owners.grow_to(redrawn.size, groups.size)
   groups.push([])
 
@@ -130,7 +135,7 @@ fn street_edits(street: StreetId, ranges: [Range], wanted: [Point], stub_limit: 
   var proposals = List<Edit>()
   for owner, removed in groups {
     added = replacements[owner].map(range => as_in_table(range, removed))
-    if added != removed { proposals.push(Edit { street, removed, added }) }
+    if added != removed { proposals.push(Edit { street: id, removed, added }) }
   }
 
   proposals
@@ -157,16 +162,15 @@ fn Draft.add_street(
   claim every at in positions { verdicts[at] == :agreeing or @remedies.has(at) }
   claim if edits.keep_every_number(old @edits) { edits.keep_every_number(@edits) }
 
-  street = addresses[positions[0]].street
-  ranges = routes.on_street(street)
-  wanted = points.of(positions.map(at => addresses[at]))
-  proposals = street_edits(street, ranges, wanted, stub_limit)
+  id = addresses[positions[0]].street
+  street = Street(routes.on_street(id), positions.map(at => addresses[at]))
+  proposals = street_edits(id, street, stub_limit)
   for at in positions {
     if verdicts[at] == :agreeing { continue }
     address = addresses[at]
-    @remedies[at] = if ranges.is_empty() {
+    @remedies[at] = if street.ranges.is_empty() {
       :unknown_street
-    } else if points.between(wanted, address.number, address.number)[0].center is none {
+    } else if points_between(street.points, address.number, address.number)[0].center is none {
       :disputed
     } else {
       fix = proposals.find_where(proposal => routing.judge(proposal.added, address) == :agreeing)

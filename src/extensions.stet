@@ -1,15 +1,15 @@
 // Covers the points that none of a street's ranges has, by taking numbers that nobody claims.
-import ./points { Point }
 import ./routing { HouseNumber, Range, Side }
+import ./streets { Point, points_between }
 
 // Returns the range lengthened to reach `number`, or none if it would run into another range, or
 // take a point that isn't for its center.
-fn extended(range: Range, number: HouseNumber, ranges: [Range], wanted: [Point]) -> Range? {
+fn extended(range: Range, number: HouseNumber, ranges: [Range], points: [Point]) -> Range? {
   longer = Range { ..range, low: min(range.low, number), high: max(range.high, number) }
   (low, high) = if number > range.high { (range.high + 1, number) } else { (number, range.low - 1) }
   if ranges.any(other => other.part(low, high, range.side) is not none) { return none }
 
-  takes_another = points.between(wanted, low, high)
+  takes_another = points_between(points, low, high)
     .any(point => range.side.has(point.number) and point.center != range.center)
   if takes_another { none } else { longer }
 }
@@ -43,22 +43,22 @@ pub spec fn have_only_grown(before: [Range], after: [Range]) -> Bool {
 
 // Extends the ranges in place. Where neither neighbor can reach a point, it adds a new one at the
 // end.
-pub fn cover(edit ranges: List<Range>, wanted: [Point]) {
+pub fn cover(edit ranges: List<Range>, points: [Point]) {
   require not ranges.is_empty()
   claim have_only_grown(old ranges, ranges)
 
-  for point in wanted {
+  for point in points {
     if point.center is some(center) and not ranges.any(range => range.has(point.number)) {
-      cover_number(edit ranges, point.number, center, wanted)
+      cover_number(edit ranges, point.number, center, points)
     }
   }
 }
 
-fn cover_number(edit ranges: List<Range>, number: HouseNumber, center: Str, wanted: [Point]) {
+fn cover_number(edit ranges: List<Range>, number: HouseNumber, center: Str, points: [Point]) {
   claim have_only_grown(old ranges, ranges)
 
   for at in neighbors(ranges, number, center) {
-    ranges[at] = extended(ranges[at], number, ranges, wanted) else continue
+    ranges[at] = extended(ranges[at], number, ranges, points) else continue
     return
   }
 

@@ -1,7 +1,7 @@
 import ./testing/samples { range }
 
 fn covered(take ranges: List<Range>, rows: [(Int, Str)]) -> Text {
-  cover(edit ranges, samples.wanted(rows))
+  cover(edit ranges, samples.street_with([], rows).points)
   samples.show(ranges)
 }
 

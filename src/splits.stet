@@ -1,21 +1,21 @@
 // Redraws one street's ranges, within the numbers that they already cover, so that each point has
 // just one range and the right center.
-import ./points { Point }
 import ./routing { Range, Side, has_number, has_under_current_name, loses_no_number, sends_to }
-import ./stretches { Stretch, gives, is_called_for, is_held }
+import ./streets { Point, Street }
+import ./stretches { Stretch, around_held, gives, held_ranges, is_called_for, is_held }
 
 // Groups the ranges that claim an undisputed point together. A group is redrawn in one edit, so
 // that no edit relies on another being accepted.
-pub fn rival_groups(ranges: [Range], wanted: [Point]) -> List<List<Range>> {
+pub fn rival_groups(street: Street) -> List<List<Range>> {
   claim every group in result {
-    every row in group { ranges.has(row) }
+    every row in group { street.ranges.has(row) }
   }
 
-  var labels = List.filled_by(ranges.size, at => at)
-  for point in wanted {
+  var labels = List.filled_by(street.ranges.size, at => at)
+  for point in street.points {
     if point.center is none { continue }
     var first_label: Int? = none
-    for at, range in ranges {
+    for at, range in street.ranges {
       if not range.has(point.number) { continue }
       label = labels[at]
       kept = first_label else label
@@ -27,7 +27,7 @@ pub fn rival_groups(ranges: [Range], wanted: [Point]) -> List<List<Range>> {
   }
 
   var groups = Map<Int, List<Range>>()
-  for at, range in ranges { groups.get_or_insert(labels[at], []).push(range) }
+  for at, range in street.ranges { groups.get_or_insert(labels[at], []).push(range) }
   groups.values()
 }
 
@@ -39,16 +39,11 @@ fn needs_redrawing(group: [Range], point: Point) -> Bool {
 
 // Wherever a piece has a number that the group didn't send to its center, the county calls for
 // that.
-pub spec fn moves_only_as_called_for(
-  group: [Range],
-  pieces: [Range],
-  ranges: [Range],
-  wanted: [Point],
-) -> Bool {
+pub spec fn moves_only_as_called_for(group: [Range], pieces: [Range], street: Street) -> Bool {
   every piece in pieces {
     every number: Int {
       if piece.has(number) and not sends_to(group, number, piece.center) {
-        is_called_for(number, piece.center, piece.side, ranges, wanted)
+        is_called_for(number, piece.center, piece.side, street)
       }
     }
   }
@@ -82,58 +77,51 @@ pub spec fn keeps_held(held: [Range], before: [Range], after: [Range]) -> Bool {
 
 // Returns what should replace a group of the street's ranges, which is the group itself if nothing
 // is wrong with it.
-pub fn redraw(group: [Range], ranges: [Range], wanted: [Point]) -> List<Range> {
-  proved require points.are_in_order(wanted), every row in group { ranges.has(row) }
+pub fn redraw(group: [Range], street: Street) -> List<Range> {
+  proved require every row in group { street.ranges.has(row) }
   claim loses_no_number(group, result)
-  claim moves_only_as_called_for(group, result, ranges, wanted)
-  claim moves_no_held_number(group, result, ranges)
+  claim moves_only_as_called_for(group, result, street)
+  claim moves_no_held_number(group, result, street.ranges)
   claim result == group or every piece in result { piece.has_its_ends() }
 
-  own = wanted.filter(point => group.any(range => range.has(point.number)))
-  if not own.any(point => needs_redrawing(group, point)) { return group }
+  points = street.points.filter(point => group.any(range => range.has(point.number)))
+  if not points.any(point => needs_redrawing(group, point)) { return group }
 
-  held = stretches.held_ranges(group, ranges)
-  by_side = redraw_side(group, moves_on(:odd, group, own, ranges, wanted), held, :odd)
-    + redraw_side(group, moves_on(:even, group, own, ranges, wanted), held, :even)
+  held = held_ranges(group, street.ranges)
+  by_side = redraw_side(group, stretches_on(:odd, group, points, street), held, :odd)
+    + redraw_side(group, stretches_on(:even, group, points, street), held, :even)
   if group.any(range => range.side != :both) { return by_side }
-  moves = moves_on(:both, group, own, ranges, wanted)
-  if moves.any(stretch => stretch.is_held_on_one_side(held)) { return by_side }
+  stretches = stretches_on(:both, group, points, street)
+  if stretches.any(stretch => stretch.is_held_on_one_side(held)) { return by_side }
 
   // Where a boundary runs down the middle of a road, taking each side alone needs fewer ranges.
-  together = redraw_side(group, moves, held, :both)
+  together = redraw_side(group, stretches, held, :both)
   if together.size <= by_side.size { together } else { by_side }
 }
 
-// Returns what a group's centers are to get on one side, in order. `own` has the group's points.
-fn moves_on(
-  side: Side,
-  group: [Range],
-  own: [Point],
-  ranges: [Range],
-  wanted: [Point],
-) -> List<Stretch> {
-  proved require points.are_in_order(wanted)
+// Returns what a group's centers are to get on one side, in order. `points` are the group's.
+fn stretches_on(side: Side, group: [Range], points: [Point], street: Street) -> List<Stretch> {
   proved require side != :both or every range in group { range.side == :both }
   claim every number: Int {
     every center: Text {
       if side.has(number) and gives(result, number, center) {
-        sends_to(group, number, center) or is_called_for(number, center, side, ranges, wanted)
+        sends_to(group, number, center) or is_called_for(number, center, side, street)
       }
     }
   }
 
-  on_side = parts_on(side, group)
-  run_stretches(on_side, own.filter(point => side.has(point.number)))
-    .flat_map(stretch => stretch.justified_parts(side, on_side, ranges, wanted))
+  parts = parts_on(side, group)
+  run_stretches(parts, points.filter(point => side.has(point.number)))
+    .flat_map(stretch => stretch.where_justified(side, parts, street))
 }
 
-fn redraw_side(group: [Range], moves: [Stretch], held: [Range], side: Side) -> List<Range> {
+fn redraw_side(group: [Range], stretches: [Stretch], held: [Range], side: Side) -> List<Range> {
   proved require side != :both or every range in group { range.side == :both }
   claim every piece in result { piece.has_its_ends() and piece.side == side }
   claim every number: Int {
     every center: Text {
       if sends_to(result, number, center) and not sends_to(group, number, center) {
-        gives(moves, number, center)
+        gives(stretches, number, center)
       }
     }
   }
@@ -149,7 +137,7 @@ fn redraw_side(group: [Range], moves: [Stretch], held: [Range], side: Side) -> L
     }
   }
 
-  join_neighbors(cut_all(parts_on(side, group), stretches.around_held(moves, held, side)))
+  join_neighbors(cut_all(parts_on(side, group), around_held(stretches, held, side)))
 }
 
 fn parts_on(side: Side, group: [Range]) -> List<Range> {
@@ -174,7 +162,7 @@ fn parts_on(side: Side, group: [Range]) -> List<Range> {
   group.filter_map(range => range.part(range.low, range.high, side))
 }
 
-fn cut_all(ranges: [Range], moves: [Stretch]) -> List<Range> {
+fn cut_all(ranges: [Range], stretches: [Stretch]) -> List<Range> {
   claim loses_no_number(ranges, result)
   claim every piece in result {
     piece.has_its_ends() and any range in ranges { range.side == piece.side }
@@ -183,24 +171,24 @@ fn cut_all(ranges: [Range], moves: [Stretch]) -> List<Range> {
   claim every number: Int {
     every center: Text {
       if sends_to(result, number, center) {
-        sends_to(ranges, number, center) or gives(moves, number, center)
+        sends_to(ranges, number, center) or gives(stretches, number, center)
       }
     }
   }
 
-  ranges.flat_map(range => cut(range, moves))
+  ranges.flat_map(range => cut(range, stretches))
 }
 
 // Returns the numbers that a run of points with one center may take. Those are its own, and any on
 // either side that the same center already claims, so that an overlap ends at one boundary.
-fn reach(ranges: [Range], run: [Point]) -> (Int, Int) {
+fn reach(parts: [Range], run: [Point]) -> (Int, Int) {
   first = run[0].number
   last = run[run.size - 1].number
   var low: Int = first, high: Int = last
-  for range in ranges {
-    if run[0].center != range.center { continue }
-    if range.has(first) { low = min(low, range.low) }
-    if range.has(last) { high = max(high, range.high) }
+  for part in parts {
+    if run[0].center != part.center { continue }
+    if part.has(first) { low = min(low, part.low) }
+    if part.has(last) { high = max(high, part.high) }
   }
 
   (low, high)
@@ -208,15 +196,15 @@ fn reach(ranges: [Range], run: [Point]) -> (Int, Int) {
 
 // Returns a stretch for each run of points with one center. They're in order, and don't overlap
 // each other or a disputed point.
-fn run_stretches(ranges: [Range], wanted: [Point]) -> List<Stretch> {
-  runs = wanted.chunks_by(point => point.center)
+fn run_stretches(parts: [Range], points: [Point]) -> List<Stretch> {
+  runs = points.chunks_by(point => point.center)
   var found = List<Stretch>(), first_free = 0
   for at, run in runs {
-    (low, farthest) = reach(ranges, run)
+    (low, farthest) = reach(parts, run)
     var high = farthest
     if runs.get(at + 1) is some(next) {
       // Prefer a boundary that the table already has. Otherwise stop just short of the next run.
-      (next_low, _) = reach(ranges, next)
+      (next_low, _) = reach(parts, next)
       high =
         min(high, (if next_low > run[run.size - 1].number { next_low } else { next[0].number }) - 1)
     }
@@ -232,7 +220,7 @@ fn run_stretches(ranges: [Range], wanted: [Point]) -> List<Stretch> {
 }
 
 // Cuts a range at the ends of the stretches. What lies outside them keeps its center.
-fn cut(range: Range, moves: [Stretch]) -> List<Range> {
+fn cut(range: Range, stretches: [Stretch]) -> List<Range> {
   claim every number: Int {
     if range.has(number) { has_number(result, number) }
   }
@@ -240,7 +228,7 @@ fn cut(range: Range, moves: [Stretch]) -> List<Range> {
   claim every number: Int {
     every center: Text {
       if sends_to(result, number, center) {
-        range.has(number) and (center == range.center or gives(moves, number, center))
+        range.has(number) and (center == range.center or gives(stretches, number, center))
       }
     }
   }
@@ -249,7 +237,7 @@ fn cut(range: Range, moves: [Stretch]) -> List<Range> {
   claim every piece in result { piece.has_its_ends() }
 
   var pieces = List<Range>(), next: Int = range.low
-  for stretch in moves {
+  for stretch in stretches {
     invariant every number: Int {
       if range.has(number) and number < next { has_number(pieces, number) }
     }
@@ -265,16 +253,18 @@ fn cut(range: Range, moves: [Stretch]) -> List<Range> {
 }
 
 // Another of the street's ranges claims one of the row's points too, even if it's a disputed one.
-pub fn has_rival(row: Range, ranges: [Range], wanted: [Point]) -> Bool {
-  wanted.any(point => row.has(point.number) and ranges.count(range => range.has(point.number)) > 1)
+pub fn has_rival(row: Range, street: Street) -> Bool {
+  street.points.any(
+    point => row.has(point.number) and street.ranges.count(range => range.has(point.number)) > 1
+  )
 }
 
 // The number is in a piece that has at most `limit` numbers, and none that the county lists.
-pub spec fn is_in_short_piece(number: Int, pieces: [Range], wanted: [Point], limit: Int) -> Bool {
+pub spec fn is_in_short_piece(number: Int, pieces: [Range], points: [Point], limit: Int) -> Bool {
   any piece in pieces {
     piece.has(number)
       and piece.number_count() <= limit
-      and every point in wanted { not piece.has(point.number) }
+      and every point in points { not piece.has(point.number) }
   }
 }
 
@@ -282,13 +272,13 @@ pub spec fn is_in_short_piece(number: Int, pieces: [Range], wanted: [Point], lim
 pub spec fn moves_only_short_pieces(
   before: [Range],
   after: [Range],
-  wanted: [Point],
+  points: [Point],
   limit: Int,
 ) -> Bool {
   every number: Int {
     every center: Text {
       sends_to(after, number, center) == sends_to(before, number, center)
-        or is_in_short_piece(number, before, wanted, limit)
+        or is_in_short_piece(number, before, points, limit)
     }
   }
 }
@@ -298,25 +288,25 @@ pub spec fn moves_only_short_pieces(
 pub fn move_stubs(
   row: Range,
   pieces: [Range],
-  wanted: [Point],
+  points: [Point],
   held: [Range],
   limit: Int,
 ) -> List<Range> {
   proved require every piece in pieces { piece.has_its_ends() }
   claim loses_no_number(pieces, result)
-  claim moves_only_short_pieces(pieces, result, wanted, limit)
+  claim moves_only_short_pieces(pieces, result, points, limit)
   claim keeps_held(held, pieces, result)
 
-  move_end_pieces(row, pieces.filter(piece => piece.side == :odd), wanted, held, limit)
-    + move_end_pieces(row, pieces.filter(piece => piece.side == :even), wanted, held, limit)
-    + move_end_pieces(row, pieces.filter(piece => piece.side == :both), wanted, held, limit)
+  move_end_pieces(row, pieces.filter(piece => piece.side == :odd), points, held, limit)
+    + move_end_pieces(row, pieces.filter(piece => piece.side == :even), points, held, limit)
+    + move_end_pieces(row, pieces.filter(piece => piece.side == :both), points, held, limit)
 }
 
 // The pieces are one side's, in order.
 fn move_end_pieces(
   row: Range,
   pieces: [Range],
-  wanted: [Point],
+  points: [Point],
   held: [Range],
   limit: Int,
 ) -> List<Range> {
@@ -326,15 +316,15 @@ fn move_end_pieces(
 
   proved require every piece in pieces { piece.has_its_ends() }
   claim loses_no_number(pieces, result)
-  claim moves_only_short_pieces(pieces, result, wanted, limit)
+  claim moves_only_short_pieces(pieces, result, points, limit)
   claim keeps_held(held, pieces, result)
 
   if pieces.size < 2 { return pieces }
 
   var moved = copy pieces
   last = pieces.size - 1
-  if may_move(pieces[0], row, wanted, held, limit) { moved[0].center = pieces[1].center }
-  if may_move(pieces[last], row, wanted, held, limit) {
+  if may_move(pieces[0], row, points, held, limit) { moved[0].center = pieces[1].center }
+  if may_move(pieces[last], row, points, held, limit) {
     moved[last].center = pieces[last - 1].center
   }
 
@@ -343,10 +333,10 @@ fn move_end_pieces(
 
 // A point in a piece that kept the row's center is either right already or disputed. No edit may
 // change its center, so it holds the whole piece back.
-fn may_move(piece: Range, row: Range, wanted: [Point], held: [Range], limit: Int) -> Bool {
+fn may_move(piece: Range, row: Range, points: [Point], held: [Range], limit: Int) -> Bool {
   piece.center == row.center
     and piece.number_count() <= limit
-    and not wanted.any(point => piece.has(point.number))
+    and not points.any(point => piece.has(point.number))
     and not held.any(range => piece.overlaps(range))
 }
 

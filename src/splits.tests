@@ -1,8 +1,9 @@
-import ./testing/samples { range }
+import ./testing/samples { range, street_with }
 
 // `others` are the street's ranges that aren't in the group.
 fn redrawn(group: [Range], rows: [(Int, Str)], others: [Range] = []) -> Text {
-  samples.show(redraw(group, group + others, samples.wanted(rows)))
+  ranges = group + others
+  samples.show(redraw(group, street_with(ranges, rows)))
 }
 
 test "a range that's right is left as it was written" {
@@ -113,13 +114,14 @@ test "ranges are rivals if a chain of listed numbers links them" {
     range(:both, 10, 20, "D"),
   ]
 
-  expect rival_groups(ranges, samples.wanted([(10, "A"), (20, "A")])).map(it => samples.show(it))
+  expect rival_groups(street_with(ranges, [(10, "A"), (20, "A")])).map(it => samples.show(it))
     == ["both 1-10 A, both 20-30 B, both 10-20 D", "both 30-40 C"]
 }
 
 fn without_stubs(row: Range, rows: [(Int, Str)], limit: Int) -> Text {
-  wanted = samples.wanted(rows)
-  samples.show(move_stubs(row, redraw([row], [row], wanted), wanted, [], limit))
+  group = [row]
+  street = street_with(group, rows)
+  samples.show(move_stubs(row, redraw(group, street), street.points, [], limit))
 }
 
 test "each stub goes if it's short enough, counting the numbers on its side" {

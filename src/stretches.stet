@@ -1,13 +1,13 @@
 // Decides which of the numbers in a stretch of road may go to the center that its addresses have.
 // Those that the county doesn't list may still serve homes.
-import ./points { Point }
 import ./routing { Range, Side, has_number, sends_to }
+import ./streets { Point, Street }
 
 // Numbers that are to go to one center and no other.
 pub data Stretch { low: Int, high: Int, center: Text }
 
-pub spec fn gives(moves: [Stretch], number: Int, center: Str) -> Bool {
-  any stretch in moves {
+pub spec fn gives(stretches: [Stretch], number: Int, center: Str) -> Bool {
+  any stretch in stretches {
     stretch.low <= number <= stretch.high and stretch.center == center
   }
 }
@@ -19,38 +19,38 @@ spec fn is_in(number: Int, spans: [Span]) -> Bool {
   any span in spans { span.0 <= number <= span.1 }
 }
 
-// Returns the parts of the stretch that are in none of the holes, in order.
+// Returns what is left of the stretch once the holes are taken out, in order.
 fn Stretch.without(self, holes: [Span]) -> List<Stretch> {
   proved require every hole in holes { hole.0 <= hole.1 }
-  claim every part in result { part.center == @center and part.low <= part.high }
+  claim every stretch in result { stretch.center == @center and stretch.low <= stretch.high }
   claim every number: Int {
     gives(result, number, @center) == (@low <= number <= @high and not is_in(number, holes))
   }
 
   sorted = holes.sorted_by(hole => hole.0)
-  var parts = List<Stretch>(), next = @low
+  var left = List<Stretch>(), next = @low
   for at, (low, high) in sorted {
     invariant next >= @low
-      and every part in parts { part.center == @center and part.low <= part.high }
+      and every stretch in left { stretch.center == @center and stretch.low <= stretch.high }
     invariant every hole in sorted[..at] { hole.1 < next }
     invariant every number: Int {
-      gives(parts, number, @center)
+      gives(left, number, @center)
         == (@low <= number <= @high and number < next and not is_in(number, sorted))
     }
 
     if low > @high { break }
-    if next < low { parts.push(Stretch { ..self, low: next, high: low - 1 }) }
+    if next < low { left.push(Stretch { ..self, low: next, high: low - 1 }) }
     next = max(next, high + 1)
   }
 
-  if next <= @high { parts.push(Stretch { ..self, low: next }) }
-  parts
+  if next <= @high { left.push(Stretch { ..self, low: next }) }
+  left
 }
 
-// Returns the parts of the stretch that are in some of the spans, in order.
+// Returns what the stretch has in common with the spans, in order.
 fn Stretch.within(self, spans: [Span]) -> List<Stretch> {
   proved require every span in spans { span.0 <= span.1 }
-  claim every part in result { part.center == @center }
+  claim every stretch in result { stretch.center == @center }
   claim every number: Int {
     gives(result, number, @center) == (@low <= number <= @high and is_in(number, spans))
   }
@@ -85,57 +85,45 @@ pub spec fn has_one_center(ranges: [Range], number: Int, center: Str) -> Bool {
 
 // The county gives the number to the center, or it lies between two neighboring addresses on `side`
 // that call for that.
-pub spec fn is_called_for(
-  number: Int,
-  center: Str,
-  side: Side,
-  ranges: [Range],
-  wanted: [Point],
-) -> Bool {
+pub spec fn is_called_for(number: Int, center: Str, side: Side, street: Street) -> Bool {
   opaque
-  any a in wanted {
+  any a in street.points {
     a.center == center
-      and (a.number == number or any b in wanted {
+      and (a.number == number or any b in street.points {
         b.center == center
           and a.number < number < b.number
-          and points.are_neighbors(a, b, side, wanted)
-          and not has_one_center(ranges, a.number, center)
-          and not has_one_center(ranges, b.number, center)
-          and not (sends_to(ranges, a.number, center) and sends_to(ranges, b.number, center))
+          and streets.are_neighbors(a, b, side, street.points)
+          and not has_one_center(street.ranges, a.number, center)
+          and not has_one_center(street.ranges, b.number, center)
+          and not (sends_to(street.ranges, a.number, center)
+            and sends_to(street.ranges, b.number, center))
       })
   }
 }
 
-// Returns the parts that the center has a claim to: its points, the numbers that it has in `group`,
-// and the road that has passed to it. `ranges` and `wanted` are the whole street's.
-pub fn Stretch.justified_parts(
-  self,
-  side: Side,
-  group: [Range],
-  ranges: [Range],
-  wanted: [Point],
-) -> List<Stretch> {
-  proved require points.are_in_order(wanted)
-  proved require every range in group { range.side == side or range.side == :both }
-  claim every part in result { part.center == @center }
+// Returns what the center has a claim to in this stretch: its points, the numbers that it has in
+// `parts`, and the road that has passed to it. `parts` are a group's ranges, cut down to `side`.
+pub fn Stretch.where_justified(self, side: Side, parts: [Range], street: Street) -> List<Stretch> {
+  proved require every part in parts { part.side == side or part.side == :both }
+  claim every stretch in result { stretch.center == @center }
   claim every number: Int {
     if side.has(number) and gives(result, number, @center) {
-      sends_to(group, number, @center) or is_called_for(number, @center, side, ranges, wanted)
+      sends_to(parts, number, @center) or is_called_for(number, @center, side, street)
     }
   }
 
   var spans: List<Span> =
-    group.filter(range => range.center == @center).map(range => (range.low, range.high))
-  listed = points.on_side(wanted, @low, @high, side)
-  for at, point in listed {
+    parts.filter(part => part.center == @center).map(part => (part.low, part.high))
+  points = street.points_on(side, @low, @high)
+  for at, point in points {
     invariant every number: Int {
       if side.has(number) and is_in(number, spans) {
-        sends_to(group, number, @center) or is_called_for(number, @center, side, ranges, wanted)
+        sends_to(parts, number, @center) or is_called_for(number, @center, side, street)
       }
     }
 
     if point.center != @center { continue }
-    if listed.get(at + 1) is some(next) and has_passed_to(@center, point, next, ranges) {
+    if points.get(at + 1) is some(next) and has_passed_to(@center, point, next, street.ranges) {
       spans.push((point.number, next.number))
     } else {
       spans.push((point.number, point.number))
@@ -254,7 +242,7 @@ fn Stretch.obstacles(self, held: [Range], side: Side) -> List<Range> {
 }
 
 fn Stretch.free_parts(self, held: [Range], side: Side) -> List<Stretch> {
-  claim every part in result { part.center == @center }
+  claim every stretch in result { stretch.center == @center }
   claim every number: Int {
     if side.has(number) and gives(result, number, @center) {
       @low <= number <= @high and every range in held {
@@ -266,19 +254,19 @@ fn Stretch.free_parts(self, held: [Range], side: Side) -> List<Stretch> {
   @without(@obstacles(held, side).map(range => (range.low, range.high)))
 }
 
-// Cuts out of the moves each held number on `side` that they'd take from another center.
-pub fn around_held(moves: [Stretch], held: [Range], side: Side) -> List<Stretch> {
+// Cuts out of the stretches each held number on `side` that they'd take from another center.
+pub fn around_held(stretches: [Stretch], held: [Range], side: Side) -> List<Stretch> {
   claim every number: Int {
     every center: Text {
       if side.has(number) and gives(result, number, center) {
-        gives(moves, number, center) and every range in held {
+        gives(stretches, number, center) and every range in held {
           if range.has(number) { range.center == center }
         }
       }
     }
   }
 
-  moves.flat_map(stretch => stretch.free_parts(held, side))
+  stretches.flat_map(stretch => stretch.free_parts(held, side))
 }
 
 // The stretch has to go around several numbers on one side of the road, but not those between them.

@@ -1,6 +1,6 @@
 // Short ways to write ranges and addresses in tests. They're on street 0 unless one is given.
-import ../points
 import ../routing { Address, HouseNumber, Origin, Range, Side, StreetId }
+import ../streets { Street }
 
 pub fn range(
   side: Side,
@@ -17,8 +17,9 @@ pub fn address(number: HouseNumber, center: Str, street: StreetId = 0) -> Addres
   Address { street, number, center, line: 2, label: "{number} Mill Road" }
 }
 
-pub fn wanted(rows: [(Int, Str)]) -> List<points.Point> {
-  points.of(rows.map(((number, center)) => address(number, center)))
+// Each row is a house number and its center.
+pub fn street_with(ranges: [Range], rows: [(Int, Str)]) -> Street {
+  Street(ranges, rows.map(((number, center)) => address(number, center)))
 }
 
 pub fn show(ranges: [Range]) -> Text {

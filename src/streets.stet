@@ -1,8 +1,19 @@
-// What the county wants for each house number on one street.
-import ./routing { Address, HouseNumber, Side }
+// One street as drafting sees it: what the table has there, and what the county wants.
+import ./routing { Address, HouseNumber, Range, Side }
 
-// `center` is none if the number is disputed: the county's rows for it name different centers.
+// A house number that the county lists, and the center that it gives that number. `center` is none
+// if the number is disputed: the county's rows for it name different centers.
 pub data Point { number: HouseNumber, center: Text? }
+
+pub type Street { pub readonly ranges: [Range], pub readonly points: List<Point> }
+  claim are_in_order(@points)
+
+// The ranges and the addresses are all of one street's.
+pub fn Street.new(ranges: [Range], addresses: [Address]) -> Street {
+  from ranges
+
+  Street { ranges, points: points_of(addresses) }
+}
 
 pub spec fn are_in_order(points: [Point]) -> Bool {
   every j in 0..points.size {
@@ -11,7 +22,7 @@ pub spec fn are_in_order(points: [Point]) -> Bool {
 }
 
 // Returns one point for each number, from lowest to highest.
-pub fn of(addresses: [Address]) -> List<Point> {
+fn points_of(addresses: [Address]) -> List<Point> {
   claim are_in_order(result)
   claim every point in result {
     if point.center is none {
@@ -31,7 +42,7 @@ pub fn of(addresses: [Address]) -> List<Point> {
   })
 }
 
-pub fn between(points: [Point], low: Int, high: Int) -> [Point] {
+pub fn points_between(points: [Point], low: Int, high: Int) -> [Point] {
   claim if are_in_order(points) {
     every point in result { low <= point.number <= high and points.has(point) }
   }
@@ -47,12 +58,11 @@ pub spec fn are_neighbors(a: Point, b: Point, side: Side, points: [Point]) -> Bo
   }
 }
 
-pub fn on_side(points: [Point], low: Int, high: Int, side: Side) -> List<Point> {
-  proved require are_in_order(points)
-  claim are_in_order(result) and every point in result { points.has(point) }
-  claim every at in 1..result.size { are_neighbors(result[at - 1], result[at], side, points) }
+pub fn Street.points_on(self, side: Side, low: Int, high: Int) -> List<Point> {
+  claim are_in_order(result) and every point in result { @points.has(point) }
+  claim every at in 1..result.size { are_neighbors(result[at - 1], result[at], side, @points) }
 
-  between(points, low, high).filter(point => side.has(point.number))
+  points_between(@points, low, high).filter(point => side.has(point.number))
 }
 
 proof fn runs_are_in_order(sorted: [Address]) {
