@@ -1,10 +1,10 @@
 // Drafts the edits for the whole table, and says what becomes of each address that doesn't agree.
 import ./edits { Edit }
 import ./extensions
+import ./held_numbers
 import ./routing { Address, Range, RoutingTable, StreetId, Verdict }
 import ./splits
 import ./streets { Street, points_between }
-import ./stretches
 
 pub type Remedy =
   | fixed_by(Size)  // This is a position in the draft's edits.
@@ -76,7 +76,7 @@ fn as_in_table(redrawn: Range, group: [Range]) -> Range {
 fn split(group: [Range], street: Street, stub_limit: Int) -> List<Range> {
   proved require every row in group { street.ranges.has(row) }
   claim routing.loses_no_number(group, result)
-  claim splits.moves_no_held_number(group, result, street.ranges)
+  claim held_numbers.moves_no_held_number(group, result, street.ranges)
   claim splits.moves_only_short_pieces(
     splits.redraw(group, street),
     result,
@@ -92,7 +92,7 @@ fn split(group: [Range], street: Street, stub_limit: Int) -> List<Range> {
     row,
     pieces,
     street.points,
-    stretches.held_ranges(group, street.ranges),
+    held_numbers.held_ranges(group, street.ranges),
     stub_limit,
   )
 }

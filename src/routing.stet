@@ -119,12 +119,27 @@ pub fn Range.has_same_numbers(self, other: Range) -> Bool {
     and (@side == other.side or @first_number() == @last_number())
 }
 
+pub fn goes_to(ranges: [Range], number: Int, center: Str) -> Bool {
+  ranges.any(range => range.has(number) and range.center == center)
+}
+
+pub fn goes_only_to(ranges: [Range], number: Int, center: Str) -> Bool {
+  goes_to(ranges, number, center)
+    and not ranges.any(range => range.has(number) and range.center != center)
+}
+
 pub spec fn has_number(ranges: [Range], number: Int) -> Bool {
   any range in ranges { range.has(number) }
 }
 
 pub spec fn sends_to(ranges: [Range], number: Int, center: Str) -> Bool {
   any range in ranges { range.has(number) and range.center == center }
+}
+
+pub spec fn has_one_center(ranges: [Range], number: Int, center: Str) -> Bool {
+  sends_to(ranges, number, center) and every range in ranges {
+    if range.has(number) { range.center == center }
+  }
 }
 
 pub spec fn has_under_current_name(ranges: [Range], number: Int) -> Bool {

@@ -1,8 +1,9 @@
 // Redraws one street's ranges, within the numbers that they already cover, so that each point has
 // just one range and the right center.
+import ./held_numbers { around_held, held_ranges, is_held_on_one_side, keeps_held }
 import ./routing { Range, Side, has_number, has_under_current_name, loses_no_number, sends_to }
 import ./streets { Point, Street }
-import ./stretches { Stretch, around_held, gives, held_ranges, is_called_for, is_held }
+import ./stretches { Stretch, gives, is_called_for }
 
 // Groups the ranges that claim an undisputed point together. A group is redrawn in one edit, so
 // that no edit relies on another being accepted.
@@ -49,39 +50,13 @@ pub spec fn moves_only_as_called_for(group: [Range], pieces: [Range], street: St
   }
 }
 
-// No number that has one center, and is in a row outside the group too, is given another.
-pub spec fn moves_no_held_number(group: [Range], pieces: [Range], ranges: [Range]) -> Bool {
-  every number: Int {
-    every center: Text {
-      every other: Text {
-        if is_held(number, center, group, ranges) and sends_to(pieces, number, other) {
-          other == center
-        }
-      }
-    }
-  }
-}
-
-// A number that's in `held` goes to no new center but its own.
-pub spec fn keeps_held(held: [Range], before: [Range], after: [Range]) -> Bool {
-  every number: Int {
-    every center: Text {
-      if sends_to(after, number, center) and not sends_to(before, number, center) {
-        every range in held {
-          if range.has(number) { range.center == center }
-        }
-      }
-    }
-  }
-}
-
 // Returns what should replace a group of the street's ranges, which is the group itself if nothing
 // is wrong with it.
 pub fn redraw(group: [Range], street: Street) -> List<Range> {
   proved require every row in group { street.ranges.has(row) }
   claim loses_no_number(group, result)
   claim moves_only_as_called_for(group, result, street)
-  claim moves_no_held_number(group, result, street.ranges)
+  claim held_numbers.moves_no_held_number(group, result, street.ranges)
   claim result == group or every piece in result { piece.has_its_ends() }
 
   points = street.points.filter(point => group.any(range => range.has(point.number)))
@@ -92,7 +67,7 @@ pub fn redraw(group: [Range], street: Street) -> List<Range> {
     + redraw_side(group, stretches_on(:even, group, points, street), held, :even)
   if group.any(range => range.side != :both) { return by_side }
   stretches = stretches_on(:both, group, points, street)
-  if stretches.any(stretch => stretch.is_held_on_one_side(held)) { return by_side }
+  if stretches.any(stretch => is_held_on_one_side(stretch, held)) { return by_side }
 
   // Where a boundary runs down the middle of a road, taking each side alone needs fewer ranges.
   together = redraw_side(group, stretches, held, :both)
