@@ -2,6 +2,7 @@
 import ./edits { Edit }
 import ./extensions
 import ./held_numbers
+import ./rivals
 import ./routing { Address, Range, RoutingTable, StreetId, Verdict }
 import ./splits
 import ./streets { Street, points_between }
@@ -104,7 +105,7 @@ fn street_edits(id: StreetId, street: Street, stub_limit: Int) -> List<Edit> {
 
   if street.ranges.is_empty() { return [] }
 
-  var groups = splits.rival_groups(street)
+  var groups = rivals.groups(street)
   var redrawn = List<Range>(), owners = List<Int>()
   for owner, group in groups {
     invariant owners.size == redrawn.size

@@ -1,36 +1,11 @@
-// Redraws one street's ranges, within the numbers that they already cover, so that each point has
-// just one range and the right center.
+// Redraws a group of rivals, within the numbers that they already cover, so that each undisputed
+// point has just one range and the right center. It finds the stretches, takes the held numbers out
+// of them, cuts the ranges at their ends, and joins the pieces that have one center.
 import ./held_numbers { around_held, held_ranges, is_held_on_one_side, keeps_held }
+import ./pieces { cut_all, join_neighbors, parts_on }
 import ./routing { Range, Side, has_number, has_under_current_name, loses_no_number, sends_to }
 import ./streets { Point, Street }
-import ./stretches { Stretch, gives, is_called_for }
-
-// Groups the ranges that claim an undisputed point together. A group is redrawn in one edit, so
-// that no edit relies on another being accepted.
-pub fn rival_groups(street: Street) -> List<List<Range>> {
-  claim every group in result {
-    every row in group { street.ranges.has(row) }
-  }
-
-  var labels = List.filled_by(street.ranges.size, at => at)
-  for point in street.points {
-    if point.center is none { continue }
-    var first_label: Int? = none
-    for at, range in street.ranges {
-      if not range.has(point.number) { continue }
-      label = labels[at]
-      kept = first_label else label
-      first_label = kept
-      if label != kept {
-        labels = labels.map(other => if other == label { kept } else { other })
-      }
-    }
-  }
-
-  var groups = Map<Int, List<Range>>()
-  for at, range in street.ranges { groups.get_or_insert(labels[at], []).push(range) }
-  groups.values()
-}
+import ./stretches { Stretch, gives, is_called_for, stretches_on }
 
 fn needs_redrawing(group: [Range], point: Point) -> Bool {
   center = point.center else return false
@@ -63,31 +38,20 @@ pub fn redraw(group: [Range], street: Street) -> List<Range> {
   if not points.any(point => needs_redrawing(group, point)) { return group }
 
   held = held_ranges(group, street.ranges)
-  by_side = redraw_side(group, stretches_on(:odd, group, points, street), held, :odd)
-    + redraw_side(group, stretches_on(:even, group, points, street), held, :even)
-  if group.any(range => range.side != :both) { return by_side }
-  stretches = stretches_on(:both, group, points, street)
-  if stretches.any(stretch => is_held_on_one_side(stretch, held)) { return by_side }
+  on_odd = stretches_on(:odd, parts_on(:odd, group), points, street)
+  on_even = stretches_on(:even, parts_on(:even, group), points, street)
+  apart = redraw_side(group, on_odd, held, :odd) + redraw_side(group, on_even, held, :even)
+
+  // A row for one side can't become a range for both, which would take the numbers across the road.
+  if group.any(range => range.side != :both) { return apart }
+
+  // To go around numbers that are held on just one side, it would take a range for each number.
+  on_both = stretches_on(:both, parts_on(:both, group), points, street)
+  if on_both.any(stretch => is_held_on_one_side(stretch, held)) { return apart }
 
   // Where a boundary runs down the middle of a road, taking each side alone needs fewer ranges.
-  together = redraw_side(group, stretches, held, :both)
-  if together.size <= by_side.size { together } else { by_side }
-}
-
-// Returns what a group's centers are to get on one side, in order. `points` are the group's.
-fn stretches_on(side: Side, group: [Range], points: [Point], street: Street) -> List<Stretch> {
-  proved require side != :both or every range in group { range.side == :both }
-  claim every number: Int {
-    every center: Text {
-      if side.has(number) and gives(result, number, center) {
-        sends_to(group, number, center) or is_called_for(number, center, side, street)
-      }
-    }
-  }
-
-  parts = parts_on(side, group)
-  run_stretches(parts, points.filter(point => side.has(point.number)))
-    .flat_map(stretch => stretch.where_justified(side, parts, street))
+  together = redraw_side(group, on_both, held, :both)
+  if apart.size < together.size { apart } else { together }
 }
 
 fn redraw_side(group: [Range], stretches: [Stretch], held: [Range], side: Side) -> List<Range> {
@@ -113,118 +77,6 @@ fn redraw_side(group: [Range], stretches: [Stretch], held: [Range], side: Side) 
   }
 
   join_neighbors(cut_all(parts_on(side, group), around_held(stretches, held, side)))
-}
-
-fn parts_on(side: Side, group: [Range]) -> List<Range> {
-  proved require side != :both or every range in group { range.side == :both }
-  claim every part in result { part.side == side }
-  claim every number: Int {
-    every center: Text {
-      sends_to(result, number, center) == (side.has(number) and sends_to(group, number, center))
-    }
-  }
-
-  claim every number: Int {
-    if side.has(number) and has_number(group, number) { has_number(result, number) }
-  }
-
-  claim every number: Int {
-    if side.has(number) and has_under_current_name(group, number) {
-      has_under_current_name(result, number)
-    }
-  }
-
-  group.filter_map(range => range.part(range.low, range.high, side))
-}
-
-fn cut_all(ranges: [Range], stretches: [Stretch]) -> List<Range> {
-  claim loses_no_number(ranges, result)
-  claim every piece in result {
-    piece.has_its_ends() and any range in ranges { range.side == piece.side }
-  }
-
-  claim every number: Int {
-    every center: Text {
-      if sends_to(result, number, center) {
-        sends_to(ranges, number, center) or gives(stretches, number, center)
-      }
-    }
-  }
-
-  ranges.flat_map(range => cut(range, stretches))
-}
-
-// Returns the numbers that a run of points with one center may take. Those are its own, and any on
-// either side that the same center already claims, so that an overlap ends at one boundary.
-fn reach(parts: [Range], run: [Point]) -> (Int, Int) {
-  first = run[0].number
-  last = run[run.size - 1].number
-  var low: Int = first, high: Int = last
-  for part in parts {
-    if run[0].center != part.center { continue }
-    if part.has(first) { low = min(low, part.low) }
-    if part.has(last) { high = max(high, part.high) }
-  }
-
-  (low, high)
-}
-
-// Returns a stretch for each run of points with one center. They're in order, and don't overlap
-// each other or a disputed point.
-fn run_stretches(parts: [Range], points: [Point]) -> List<Stretch> {
-  runs = points.chunks_by(point => point.center)
-  var found = List<Stretch>(), first_free = 0
-  for at, run in runs {
-    (low, farthest) = reach(parts, run)
-    var high = farthest
-    if runs.get(at + 1) is some(next) {
-      // Prefer a boundary that the table already has. Otherwise stop just short of the next run.
-      (next_low, _) = reach(parts, next)
-      high =
-        min(high, (if next_low > run[run.size - 1].number { next_low } else { next[0].number }) - 1)
-    }
-
-    if run[0].center is some(center) {
-      found.push(Stretch { low: max(low, first_free), high, center })
-    }
-
-    first_free = high + 1
-  }
-
-  found
-}
-
-// Cuts a range at the ends of the stretches. What lies outside them keeps its center.
-fn cut(range: Range, stretches: [Stretch]) -> List<Range> {
-  claim every number: Int {
-    if range.has(number) { has_number(result, number) }
-  }
-
-  claim every number: Int {
-    every center: Text {
-      if sends_to(result, number, center) {
-        range.has(number) and (center == range.center or gives(stretches, number, center))
-      }
-    }
-  }
-
-  claim every piece in result { piece.side == range.side and piece.origin == range.origin }
-  claim every piece in result { piece.has_its_ends() }
-
-  var pieces = List<Range>(), next: Int = range.low
-  for stretch in stretches {
-    invariant every number: Int {
-      if range.has(number) and number < next { has_number(pieces, number) }
-    }
-
-    inside = range.part(stretch.low, stretch.high, :both) else continue
-    if range.part(next, stretch.low - 1, :both) is some(before) { pieces.push(before) }
-    pieces.push(Range { ..inside, center: stretch.center })
-    next = stretch.high + 1
-  }
-
-  if range.part(next, range.high, :both) is some(rest) { pieces.push(rest) }
-  pieces
 }
 
 // Another of the street's ranges claims one of the row's points too, even if it's a disputed one.
@@ -313,56 +165,4 @@ fn may_move(piece: Range, row: Range, points: [Point], held: [Range], limit: Int
     and piece.number_count() <= limit
     and not points.any(point => piece.has(point.number))
     and not held.any(range => piece.overlaps(range))
-}
-
-// Joins pieces that have one center, if they overlap or touch. They're all on the same side. The
-// joined range has the street's current name if any of its pieces does.
-fn join_neighbors(take pieces: List<Range>) -> List<Range> {
-  proved require every a in pieces {
-    every b in pieces { a.side == b.side }
-  }
-
-  proved require every piece in pieces { piece.has_its_ends() }
-  claim every range in result { range.has_its_ends() and range.side == (old pieces)[0].side }
-  claim loses_no_number(old pieces, result)
-  claim every number: Int {
-    every center: Text {
-      sends_to(result, number, center) == sends_to(old pieces, number, center)
-    }
-  }
-
-  pieces.sort_by(piece => (piece.center[..], piece.low))
-  spec sorted = pieces
-  var joined = List<Range>()
-  for at, piece in take pieces {
-    invariant every range in joined { range.has_its_ends() and range.side == sorted[0].side }
-    invariant loses_no_number(sorted[..at], joined)
-    invariant every number: Int {
-      every center: Text {
-        sends_to(joined, number, center) == sends_to(sorted[..at], number, center)
-      }
-    }
-
-    invariant if joined.last() is some(latest) {
-      every later in at..sorted.size {
-        latest.side == sorted[later].side
-          and (latest.center != sorted[later].center or latest.low <= sorted[later].low)
-      }
-    }
-
-    step = if piece.side == :both { 1 } else { 2 }
-    if edit joined.last() is some(last)
-        and last.center == piece.center
-        and piece.low <= last.high + step {
-      last.high = max(last.high, piece.high)
-      if last.origin.has_former_name and not piece.origin.has_former_name {
-        last.origin = piece.origin
-      }
-    } else {
-      joined.push(piece)
-    }
-  }
-
-  joined.sort_by(range => range.low)
-  joined
 }

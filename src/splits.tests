@@ -106,18 +106,6 @@ test "a split works at both ends of the numbers" {
   ) == "both 0-4 B, both 5-{top - 10} A, both {top - 9}-{top - 9} B, both {top - 8}-{top} A"
 }
 
-test "ranges are rivals if a chain of listed numbers links them" {
-  ranges = [
-    range(:both, 1, 10, "A"),
-    range(:both, 20, 30, "B"),
-    range(:both, 30, 40, "C"),
-    range(:both, 10, 20, "D"),
-  ]
-
-  expect rival_groups(street_with(ranges, [(10, "A"), (20, "A")])).map(it => samples.show(it))
-    == ["both 1-10 A, both 20-30 B, both 10-20 D", "both 30-40 C"]
-}
-
 fn without_stubs(row: Range, rows: [(Int, Str)], limit: Int) -> Text {
   group = [row]
   street = street_with(group, rows)

@@ -1,5 +1,6 @@
-// Decides which of the numbers in a stretch of road may go to the center that its addresses have.
-// Those that the county doesn't list may still serve homes.
+// Finds the stretches of road that should each go to one center. Each run of points with one center
+// gives a stretch. That's then cut down to what the points justify, since the numbers that the
+// county doesn't list may still serve homes.
 import ./routing { Range, Side, goes_only_to, goes_to, has_one_center, sends_to }
 import ./streets { Point, Street }
 
@@ -116,4 +117,60 @@ pub fn Stretch.where_justified(self, side: Side, parts: [Range], street: Street)
   }
 
   @within(spans)
+}
+
+// Returns the numbers that a run of points with one center may take. Those are its own, and any on
+// either side that the same center already claims, so that an overlap ends at one boundary.
+fn reach(parts: [Range], run: [Point]) -> (Int, Int) {
+  first = run[0].number
+  last = run[run.size - 1].number
+  var low: Int = first, high: Int = last
+  for part in parts {
+    if run[0].center != part.center { continue }
+    if part.has(first) { low = min(low, part.low) }
+    if part.has(last) { high = max(high, part.high) }
+  }
+
+  (low, high)
+}
+
+// Returns a stretch for each run of points with one center. They're in order, and don't overlap
+// each other or a disputed point.
+fn run_stretches(parts: [Range], points: [Point]) -> List<Stretch> {
+  runs = points.chunks_by(point => point.center)
+  var found = List<Stretch>(), first_free = 0
+  for at, run in runs {
+    (low, farthest) = reach(parts, run)
+    var high = farthest
+    if runs.get(at + 1) is some(next) {
+      // Prefer a boundary that the table already has. Otherwise stop just short of the next run.
+      (next_low, _) = reach(parts, next)
+      high =
+        min(high, (if next_low > run[run.size - 1].number { next_low } else { next[0].number }) - 1)
+    }
+
+    if run[0].center is some(center) {
+      found.push(Stretch { low: max(low, first_free), high, center })
+    }
+
+    first_free = high + 1
+  }
+
+  found
+}
+
+// Returns the stretches on one side of a group, in order. `parts` are the group's ranges, cut down
+// to that side, and `points` are the ones that the group has.
+pub fn stretches_on(side: Side, parts: [Range], points: [Point], street: Street) -> List<Stretch> {
+  proved require every part in parts { part.side == side }
+  claim every number: Int {
+    every center: Text {
+      if side.has(number) and gives(result, number, center) {
+        sends_to(parts, number, center) or is_called_for(number, center, side, street)
+      }
+    }
+  }
+
+  run_stretches(parts, points.filter(point => side.has(point.number)))
+    .flat_map(stretch => stretch.where_justified(side, parts, street))
 }
