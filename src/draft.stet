@@ -1,4 +1,5 @@
 // Drafts the edits for the whole table, and says what becomes of each address that doesn't agree.
+// On each street it groups the rivals, splits each group, moves short stubs, and then extends.
 import ./edits { Edit }
 import ./extensions
 import ./held_numbers
@@ -6,6 +7,7 @@ import ./rivals
 import ./routing { Address, Range, RoutingTable, StreetId, Verdict }
 import ./splits
 import ./streets { Street, points_between }
+import ./stubs
 
 pub type Remedy =
   | fixed_by(Size)  // This is a position in the draft's edits.
@@ -73,29 +75,19 @@ fn as_in_table(redrawn: Range, group: [Range]) -> Range {
   }) else redrawn
 }
 
-// Returns what should replace one group of the street's ranges. Rivals keep their stubs.
+// Returns what should replace one group of the street's ranges.
 fn split(group: [Range], street: Street, stub_limit: Int) -> List<Range> {
   proved require every row in group { street.ranges.has(row) }
   claim routing.loses_no_number(group, result)
   claim held_numbers.moves_no_held_number(group, result, street.ranges)
-  claim splits.moves_only_short_pieces(
+  claim stubs.moves_only_short_pieces(
     splits.redraw(group, street),
     result,
     street.points,
     stub_limit,
   )
 
-  pieces = splits.redraw(group, street)
-  if stub_limit == 0 or pieces.size < 2 { return pieces }
-  [row] = group else return pieces
-  if splits.has_rival(row, street) { return pieces }
-  splits.move_stubs(
-    row,
-    pieces,
-    street.points,
-    held_numbers.held_ranges(group, street.ranges),
-    stub_limit,
-  )
+  stubs.move_short(group, splits.redraw(group, street), street, stub_limit)
 }
 
 // Returns an edit for each group of ranges that changes, and one more for any new ranges. No range

@@ -78,91 +78,3 @@ fn redraw_side(group: [Range], stretches: [Stretch], held: [Range], side: Side) 
 
   join_neighbors(cut_all(parts_on(side, group), around_held(stretches, held, side)))
 }
-
-// Another of the street's ranges claims one of the row's points too, even if it's a disputed one.
-pub fn has_rival(row: Range, street: Street) -> Bool {
-  street.points.any(
-    point => row.has(point.number) and street.ranges.count(range => range.has(point.number)) > 1
-  )
-}
-
-// The number is in a piece that has at most `limit` numbers, and none that the county lists.
-pub spec fn is_in_short_piece(number: Int, pieces: [Range], points: [Point], limit: Int) -> Bool {
-  any piece in pieces {
-    piece.has(number)
-      and piece.number_count() <= limit
-      and every point in points { not piece.has(point.number) }
-  }
-}
-
-// Every other number goes to just the centers that it did.
-pub spec fn moves_only_short_pieces(
-  before: [Range],
-  after: [Range],
-  points: [Point],
-  limit: Int,
-) -> Bool {
-  every number: Int {
-    every center: Text {
-      sends_to(after, number, center) == sends_to(before, number, center)
-        or is_in_short_piece(number, before, points, limit)
-    }
-  }
-}
-
-// `pieces` are what `row` was redrawn as. Each stub of up to `limit` numbers goes to the center of
-// the piece beside it, and joins that piece, unless some of it is `held`.
-pub fn move_stubs(
-  row: Range,
-  pieces: [Range],
-  points: [Point],
-  held: [Range],
-  limit: Int,
-) -> List<Range> {
-  proved require every piece in pieces { piece.has_its_ends() }
-  claim loses_no_number(pieces, result)
-  claim moves_only_short_pieces(pieces, result, points, limit)
-  claim keeps_held(held, pieces, result)
-
-  move_end_pieces(row, pieces.filter(piece => piece.side == :odd), points, held, limit)
-    + move_end_pieces(row, pieces.filter(piece => piece.side == :even), points, held, limit)
-    + move_end_pieces(row, pieces.filter(piece => piece.side == :both), points, held, limit)
-}
-
-// The pieces are one side's, in order.
-fn move_end_pieces(
-  row: Range,
-  pieces: [Range],
-  points: [Point],
-  held: [Range],
-  limit: Int,
-) -> List<Range> {
-  proved require every a in pieces {
-    every b in pieces { a.side == b.side }
-  }
-
-  proved require every piece in pieces { piece.has_its_ends() }
-  claim loses_no_number(pieces, result)
-  claim moves_only_short_pieces(pieces, result, points, limit)
-  claim keeps_held(held, pieces, result)
-
-  if pieces.size < 2 { return pieces }
-
-  var moved = copy pieces
-  last = pieces.size - 1
-  if may_move(pieces[0], row, points, held, limit) { moved[0].center = pieces[1].center }
-  if may_move(pieces[last], row, points, held, limit) {
-    moved[last].center = pieces[last - 1].center
-  }
-
-  join_neighbors(moved)
-}
-
-// A point in a piece that kept the row's center is either right already or disputed. No edit may
-// change its center, so it holds the whole piece back.
-fn may_move(piece: Range, row: Range, points: [Point], held: [Range], limit: Int) -> Bool {
-  piece.center == row.center
-    and piece.number_count() <= limit
-    and not points.any(point => piece.has(point.number))
-    and not held.any(range => piece.overlaps(range))
-}
