@@ -44,3 +44,23 @@ test "in a long list, addresses with many rows leave the other lines as they wer
     expect lines[1000 + at].ends_with("  edit {at + 2}")
   }
 }
+
+test "a line with many rows only sticks out in a list of more than 1,000 addresses" {
+  plain = "   2  0 Mill Road    A            A (line 2) and A (line 2)"
+  crowded = "   2  0 Mill Road    A            A (line 1) and A (line 2) and A (line 3) and"
+  short = lines_for(998, [4, 200])
+  long = lines_for(999, [4, 200])
+  expect short[0] == "{plain}{" ".repeat(28)}  edit 1"
+  expect long[0] == "{plain}  edit 1"
+
+  // Those that stick out line up with each other.
+  expect each(short, long).last_items(2)
+    == ["{crowded} 1 more    edit 2", "{crowded} 197 more  edit 3"]
+}
+
+test "the fixes line up, however wide a center's name is on the screen" {
+  center = each("北区", "Pen\u{303}a", "A\u{1b}\t", "A\u{200e}", "❤\u{200e}\u{fe0f}")
+  ranges = [range(:odd, 1, 1, center), range(:odd, 3, 3, "North")]
+  lines = findings(Comparison(ranges, [address(1, "B"), address(3, "B")]), :misrouted).lines()
+  expect unicode.display_width(lines[3]) == unicode.display_width(lines[4])
+}
