@@ -40,37 +40,70 @@ pub fn next_step(remedy: Remedy) -> Text {
   }
 }
 
-// The first row has the headings. In a long list, the rows at `crowded` stick out past the others.
-fn findings_table(take rows: List<List<Text>>, crowded: [Int]) -> Text {
-  wide = unicode.format_table(rows, [:right])
-  if crowded.is_empty() or rows.size - 1 <= max_short_list { return wide }
+// One line of a list of addresses. It's crowded if "routed to" ends with "and N more".
+data Finding {
+  line: Text,
+  address: Text,
+  county_says: Text,
+  routed_to: Text,
+  fix: Text,
+  is_crowded: Bool = false,
+}
 
-  for at in crowded { rows[at].truncate(3) }
-  narrow = unicode.format_table(rows, [:right])
-  var lines = narrow.lines()
-  wide_lines = wide.lines()
-  for at in crowded { lines[at] = wide_lines[at] }
-  lines.join("\n") + "\n"
+const headings = Finding {
+  line: "line",
+  address: "address",
+  county_says: "county says",
+  routed_to: "routed to",
+  fix: "fix",
+}
+
+// format_table replaces or drops some characters, so any but plain ASCII are measured as it shows
+// them.
+fn shown_width(cell: Str) -> Int {
+  if cell.bytes.all(byte => byte is ' '..='~') { return cell.size }
+  unicode.display_width(unicode.format_table([[cell]], []).trim_suffix("\n"))
+}
+
+// In a long list, crowded lines pad "routed to" to one width, and the rest to a narrower one.
+// format_table gives a column just one width, so it gets that and "fix" as one cell.
+fn findings_table(take lines: List<Finding>, is_long: Bool) -> Text {
+  var full_width = 0, usual_width = 0
+  for finding in lines {
+    width = shown_width(finding.routed_to)
+    full_width = max(full_width, width)
+    if not finding.is_crowded { usual_width = max(usual_width, width) }
+  }
+
+  var rows = List<List<Text>>()
+  for finding in take lines {
+    Finding { line, address, county_says, routed_to, fix, is_crowded } = take finding
+    width = if is_long and not is_crowded { usual_width } else { full_width }
+    padding = " ".repeat(width - shown_width(routed_to))
+    rows.push([line, address, county_says, "{routed_to}{padding}  {fix}"])
+  }
+
+  unicode.format_table(rows, [:right])
 }
 
 fn findings(comparison: Comparison, verdict: Verdict) -> Text {
-  var rows: List<List<Text>> = [["line", "address", "county says", "routed to", "fix"]]
-  var crowded = List<Int>()
+  var lines: List<Finding> = [headings]
   for at, address in comparison.addresses {
     if comparison.verdicts[at] != verdict { continue }
     claims = comparison.routes.claims_on(address)
-    if claims.size > max_named_rows { crowded.push(rows.size) }
-    rows.push([
-      "{address.line}",
-      address.label,
-      address.center,
-      routed_to(claims, max_named_rows),
-      next_step(comparison.draft.remedies[at]),
-    ])
+    lines.push(Finding {
+      line: "{address.line}",
+      address: address.label,
+      county_says: address.center,
+      routed_to: routed_to(claims, max_named_rows),
+      fix: next_step(comparison.draft.remedies[at]),
+      is_crowded: claims.size > max_named_rows,
+    })
   }
 
-  if rows.size == 1 { return "" }
-  "\nAddresses {verdict.label}\n" + findings_table(rows, crowded)
+  address_count = lines.size - 1
+  if address_count == 0 { return "" }
+  "\nAddresses {verdict.label}\n" + findings_table(lines, is_long: address_count > max_short_list)
 }
 
 // Names an edit by what's wrong with the addresses that it fixes.
