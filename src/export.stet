@@ -2,6 +2,7 @@
 import csv
 import ./comparison { Comparison }
 import ./report
+import ./review
 
 pub type Listing = addresses | edits
 
@@ -21,34 +22,11 @@ fn write_addresses(edit out: csv.Writer, comparison: Comparison) {
   }
 }
 
-// The columns from street to center are the routing table's. The last is for the reviewer.
-fn write_edits(edit out: csv.Writer, comparison: Comparison) {
-  out.write_row([
-    "edit", "action", "line", "street", "town", "low", "high", "side", "center", "accept",
-  ])
-  for position, proposal in comparison.draft.edits {
-    for (action, range) in proposal.steps() {
-      out.write_row([
-        "{position + 1}",
-        action.name,
-        if action == :add { "" } else { "{range.origin.line}" },
-        range.origin.street,
-        range.origin.town,
-        "{range.low}",
-        "{range.high}",
-        range.side.name,
-        range.center,
-        "",
-      ])
-    }
-  }
-}
-
 pub fn text(comparison: Comparison, listing: Listing) -> Text {
   var out = csv.Writer.for_people(',', line_ending: :lf)
   match listing {
     :addresses => write_addresses(edit out, comparison)
-    :edits => write_edits(edit out, comparison)
+    :edits => review.write(edit out, comparison.draft.edits)
   }
 
   out.take_text()

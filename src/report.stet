@@ -5,6 +5,7 @@ import ./comparison { Comparison }
 import ./draft { Remedy }
 import ./edits { Edit }
 import ./routing { Address, Range, Verdict }
+import ./steps { steps_of }
 
 const max_named_rows = 3
 
@@ -124,14 +125,14 @@ fn heading(proposal: Edit, fixed: [Verdict]) -> Text {
 
 fn edit_table(proposal: Edit) -> Text {
   var rows = List<List<Text>>()
-  for (action, range) in proposal.steps() {
+  for step in steps_of(proposal) {
     rows.push([
-      "  {action.name}",
-      range.origin.street,
-      "{range.low}-{range.high}",
-      range.side.name,
-      range.center,
-      if action == :add { "" } else { "(line {range.origin.line})" },
+      "  {step.action.name}",
+      step.street,
+      "{step.low}-{step.high}",
+      step.side.name,
+      step.center,
+      if step.line is some(line) { "(line {line})" } else { "" },
     ])
   }
 

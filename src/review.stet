@@ -1,25 +1,34 @@
-// Reads the list of edits as a person has marked it, and finds the drafted edits that they accept.
+// The review is the list of edits, for a person to mark. This writes it, reads it back, and finds
+// the drafted edits that it accepts.
 import csv
 import ./edits { Action, Edit }
 import ./input
-import ./routing { Range, Side }
 import ./sheet { BadRow, Mistake, Row, Unreadable }
+import ./steps { Step, steps_of }
 
+// Those from street to center are the routing table's. The last is for the reviewer.
 const columns: List<Text> = [
-  "edit", "action", "line", "street", "low", "high", "side", "center", "accept",
+  "edit", "action", "line", "street", "town", "low", "high", "side", "center", "accept",
 ]
 
-// All that a person sees of one step. Names are compared as they're spelled, because an added row
-// is printed with the draft's spelling.
-pub data Step {
-  action: Action,
-  line: Int?,
-  street: Text,
-  town: Text,
-  low: Int,
-  high: Int,
-  side: Side,
-  center: Text,
+pub fn write(edit out: csv.Writer, drafted: [Edit]) {
+  out.write_row(columns)
+  for position, proposal in drafted {
+    for step in steps_of(proposal) {
+      out.write_row([
+        "{position + 1}",
+        step.action.name,
+        if step.line is some(line) { "{line}" } else { "" },
+        step.street,
+        step.town,
+        "{step.low}",
+        "{step.high}",
+        step.side.name,
+        step.center,
+        "",
+      ])
+    }
+  }
 }
 
 // The key has every field, so the order that the steps came in makes no difference.
@@ -83,24 +92,8 @@ pub fn read_accepted(text: Str, ignored: [Text] = []) -> List<MarkedEdit> {
   marked.values().filter(it => it.answer == :yes)
 }
 
-fn step_of(action: Action, range: Range) -> Step {
-  Step {
-    action,
-    line: if action == :add { none } else { range.origin.line },
-    street: range.origin.street,
-    town: range.origin.town,
-    low: range.low,
-    high: range.high,
-    side: range.side,
-    center: range.center,
-  }
-}
-
-fn steps_of(proposal: Edit) -> List<Step> {
-  proposal.steps().map(((action, range)) => step_of(action, range))
-}
-
-// Returns the drafted edits that have the accepted ones' steps, in their drafted order.
+// Returns the drafted edits that have the accepted ones' steps, in their drafted order. Names are
+// compared as they're spelled, because an added row is printed with the draft's spelling.
 pub fn find_drafted(accepted: [MarkedEdit], drafted: [Edit]) -> List<Edit> {
   // Nothing is applied that wasn't accepted, step for step, and nothing that was is left out.
   claim if succeeds {

@@ -39,7 +39,7 @@ pub fn Row.line(self) -> Size { @reader.line() }
 
 pub fn Row.town(self) -> Str { unicode.trim(@reader.get("town") else "") }
 
-// Returns the cell in one of the columns that `each_row` was given.
+// Returns the cell in one of the columns that `each_row` requires.
 pub fn Row.cell_or_blank(self, column: Str) -> Str {
   unicode.trim(@reader.get(column) else panic("the headings were checked"))
 }
@@ -87,7 +87,7 @@ fn open(text: Str, columns: [Text]) -> Reader {
   }
 
   mistakes = columns
-    .filter(column => not names.has(column))
+    .filter(column => column != "town" and not names.has(column))
     .map(column => Mistake { line: rows.line, message: "no column is headed \"{column}\"" })
   if not mistakes.is_empty() { fail Unreadable { mistakes } }
   Reader { rows, names }
@@ -159,6 +159,8 @@ fn find_unlisted(unused: [UnusedColumn], ignored: [Text], line: Size) -> Mistake
   Mistake { line, message }
 }
 
+// The file has to have each of `columns`, except that a town column is always optional.
+//
 // A column that isn't used may be all that tells two streets apart, as a town or a street type
 // does. So the file is refused unless each one is empty, or is named in `ignored` by its name_key.
 pub fn each_row(
