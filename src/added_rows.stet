@@ -1,26 +1,18 @@
 // Fills in the cells of a row that an edit adds, in the table's own columns and style.
 import unicode
+import ./input { RangeColumn }
 import ./routing { Range }
 import ./table_file { NewRow, TableFile }
 
-// A column that the program has no use for. It may hold a center's own routing code.
-type UnusedColumn {
+// What an added row can copy from a column that the program has no use for, such as a center's own
+// routing code.
+type CopiedColumn {
   is_empty: Bool,
   // For each center, the text that all of its rows have, or none if they differ.
   by_center: Map<Text, Text?>,
 }
 
-type Column = street | town | low | high | side | center | unused(UnusedColumn)
-
-table used_column(name: Str) -> Column? {
-  "street" => :street
-  "town"   => :town
-  "low"    => :low
-  "high"   => :high
-  "side"   => :side
-  "center" => :center
-  else     => none
-}
+type Column = used(RangeColumn) | unused(CopiedColumn)
 
 // One of the rows has this center, and has this text in the column.
 spec fn is_centers_own(
@@ -35,7 +27,7 @@ spec fn is_centers_own(
   }
 }
 
-spec fn UnusedColumn.is_from(self, file: TableFile, column: Int, rows: [Range]) -> Bool {
+spec fn CopiedColumn.is_from(self, file: TableFile, column: Int, rows: [Range]) -> Bool {
   every center, cell in @by_center {
     if cell is some(text) { is_centers_own(file, column, rows, center, text) }
   }
@@ -61,12 +53,12 @@ fn common_cell(file: TableFile, column: Int, rows: [Range]) -> Text? {
   if rows.all(row => file.cell(row.origin.line, column) == first) { first } else { none }
 }
 
-fn UnusedColumn.new(
+fn CopiedColumn.new(
   file: TableFile,
   column: Int,
   ranges: [Range],
   centers: Map<Text, List<Range>>,
-) -> UnusedColumn {
+) -> CopiedColumn {
   proved require every center, rows in centers {
     every row in rows { row.center == center and ranges.has(row) }
   }
@@ -77,7 +69,7 @@ fn UnusedColumn.new(
   for center, rows in centers { by_center[center] = common_cell(file, column, rows) }
 
   is_empty = ranges.all(row => file.cell(row.origin.line, column).is_blank())
-  UnusedColumn { is_empty, by_center }
+  CopiedColumn { is_empty, by_center }
 }
 
 // `ranges` are the ones that were read from `file`.
@@ -89,9 +81,13 @@ pub fn RowMaker.new(file: TableFile, ranges: [Range]) -> RowMaker {
       if column is :unused(unused) { unused.is_from(file, done, ranges) }
     }
 
-    column: Column =
-      used_column(unicode.name_key(heading)) else :unused(UnusedColumn(file, at, ranges, centers))
-    if column is :side and ranges.first() is some(first) {
+    column: Column = if RangeColumn.from_name(unicode.name_key(heading)) is some(used) {
+      :used(used)
+    } else {
+      :unused(CopiedColumn(file, at, ranges, centers))
+    }
+
+    if column is :used(:side) and ranges.first() is some(first) {
       has_letter_sides = unicode.trim(file.cell(first.origin.line, at)).size == 1
     }
 
@@ -104,7 +100,7 @@ pub fn RowMaker.new(file: TableFile, ranges: [Range]) -> RowMaker {
 fn RowMaker.copied_cell(
   self,
   at: Int,
-  column: UnusedColumn,
+  column: CopiedColumn,
   added: Range,
   removed: [Range],
 ) -> Text? {
@@ -131,12 +127,12 @@ pub fn RowMaker.row(self, added: Range, removed: [Range]) -> NewRow {
 
   side = added.side.name
   List.filled_by(@columns.size, at => match @columns[at] {
-    :street => added.origin.street
-    :town => added.origin.town
-    :low => "{added.low}"
-    :high => "{added.high}"
-    :side => if @has_letter_sides { side[..1].upper_ascii() } else { side }
-    :center => added.center
+    :used(:street) => added.origin.street
+    :used(:town) => added.origin.town
+    :used(:low) => "{added.low}"
+    :used(:high) => "{added.high}"
+    :used(:side) => if @has_letter_sides { side[..1].upper_ascii() } else { side }
+    :used(:center) => added.center
     :unused(column) => @copied_cell(at, column, added, removed)
   })
 }

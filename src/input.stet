@@ -4,7 +4,10 @@ import ./routing { Address, HouseNumber, Origin, Range, Side, StreetId }
 import ./sheet { BadRow, Layout, Row }
 import ./street_names
 
-const range_columns: List<Text> = ["street", "low", "high", "side", "center"]
+// The columns that the routing table uses. Each one's name is its heading.
+pub type RangeColumn = street | town | low | high | side | center
+
+const range_columns: List<Text> = RangeColumn.all.map(column => "{column.name}")
 const address_columns: List<Text> = ["number", "street", "center"]
 
 table side_of(word: Str) -> Side? {
