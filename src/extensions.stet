@@ -62,6 +62,11 @@ fn cover_number(edit ranges: List<Range>, number: HouseNumber, center: Str, poin
     return
   }
 
-  side: Side = if Side.odd.has(number) { :odd } else { :even }
-  ranges.push(Range { ..ranges[0], side, low: number, high: number, center })
+  ranges.push(Range {
+    ..ranges[0],
+    side: Side.of_number(number),
+    low: number,
+    high: number,
+    center,
+  })
 }

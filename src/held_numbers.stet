@@ -113,8 +113,7 @@ fn held_between(start: Int, end: Int, group: [Range], ranges: [Range]) -> List<R
     row = group.first_where(it => it.has(first)) else continue
     is_shared = ranges.count(it => it.has(first)) > group.count(it => it.has(first))
     if is_shared and routing.goes_only_to(ranges, first, row.center) {
-      side: Side = if Side.odd.has(first) { :odd } else { :even }
-      held.push(Range { ..row, side, low: first, high: end - 1 })
+      held.push(Range { ..row, side: Side.of_number(first), low: first, high: end - 1 })
     }
   }
 

@@ -110,10 +110,9 @@ pub fn join_neighbors(take pieces: List<Range>) -> List<Range> {
       }
     }
 
-    step = if piece.side == :both { 1 } else { 2 }
     if edit joined.last() is some(last)
         and last.center == piece.center
-        and piece.low <= last.high + step {
+        and piece.low <= last.high + piece.side.step() {
       last.high = max(last.high, piece.high)
       if last.origin.has_former_name and not piece.origin.has_former_name {
         last.origin = piece.origin

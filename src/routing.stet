@@ -14,6 +14,15 @@ pub table Side.has(self, number: Int) -> Bool {
   :both | _ => true
 }
 
+pub fn Side.of_number(number: Int) -> Side {
+  if Side.odd.has(number) { :odd } else { :even }
+}
+
+// The distance from one of this side's house numbers to the next.
+pub fn Side.step(self) -> Int {
+  if self == :both { 1 } else { 2 }
+}
+
 // The row of the routing table that a range came from, with its names as they were written there.
 // The call system doesn't have the aliases, so it can't find a street by its current name in a row
 // that has a former one.
@@ -94,8 +103,7 @@ pub fn Range.number_count(self) -> Int {
   claim result == range_list(@low, @high + 1).count(number => @has(number))
 
   proof count_numbers_below(self, @high + 1)
-  step = if @side == :both { 1 } else { 2 }
-  (@last_number() - @first_number()) / step + 1
+  (@last_number() - @first_number()) / @side.step() + 1
 }
 
 proof fn count_numbers_below(range: Range, end: Int) {
