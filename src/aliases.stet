@@ -6,7 +6,7 @@
 // Nor is one renaming followed by another. A street that was renamed twice looks just like a name
 // that was passed on to a different street, so such a chain is refused.
 import unicode
-import ./sheet { BadRow, Layout, Row }
+import ./sheet { BadRow, Row }
 import ./street_names { StreetName }
 
 const columns: List<Text> = ["former", "current"]
@@ -109,9 +109,9 @@ fn Aliases.chains(self) -> List<(Size, Size)> {
   chains.keys().sorted()
 }
 
-pub fn read(text: Str, ignored: [Text] = []) -> (Aliases, Layout) {
+pub fn read(text: Str, ignored: [Text] = []) -> Aliases {
   var aliases = Aliases()
-  layout = sheet.each_row(text, columns, ignored, row => aliases.add(row))
+  _ = sheet.each_row(text, columns, ignored, row => aliases.add(row))
 
   mistakes = aliases.chains().map(((line, next_line)) => sheet.Mistake {
     line,
@@ -120,5 +120,5 @@ pub fn read(text: Str, ignored: [Text] = []) -> (Aliases, Layout) {
   })
 
   if not mistakes.is_empty() { fail sheet.Unreadable { mistakes } }
-  (aliases, layout)
+  aliases
 }

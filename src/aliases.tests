@@ -2,7 +2,7 @@ import random
 import ./directory { Directory }
 
 fn are_joined(rows: Str, a: Str, b: Str, town: Str = "") -> Bool {
-  var names = Directory(read("former,current,town\n{rows}").0)
+  var names = Directory(read("former,current,town\n{rows}"))
   names.street_id(town, a) == names.street_id(town, b)
 }
 
@@ -70,7 +70,7 @@ test "aliases that are accepted give every name a current one" (
     text.add("{former.name},{current.name},{if town == :anywhere { "" } else { town.name }}\n")
   }
 
-  (aliases, _) = read(text) catch _ { return }
+  aliases = read(text) catch _ { return }
   var names = Directory(aliases)
   for town in Town.all {
     for street in Street.all { expect names.street_id(town.name, street.name) is not none }
@@ -135,7 +135,7 @@ fn expect_same_as_plain_list(rows: [Alias]) {
     == Set.of(chains.map(it => it.0) + chains.map(it => it.1))
   if not chains.is_empty() { return }
 
-  var names = Directory(read("former,current,town\n{text}").0)
+  var names = Directory(read("former,current,town\n{text}"))
   for town in Town.all {
     for a in Street.all {
       for b in Street.all {

@@ -68,24 +68,6 @@ pub spec fn spares(proposal: Edit, address: Address) -> Bool {
   wrong_claim_count(proposal.added, address) == 0 and after <= before and (after > 0 or before == 0)
 }
 
-// `others` is the rest of the table, whatever it holds. This takes it as given that the rows to
-// remove are there, which the claims in outcomes.stet don't.
-pub proof fn a_spared_address_stays_right(proposal: Edit, others: [Range], address: Address) {
-  require spares(proposal, address)
-
-  spec before = others + proposal.removed
-  spec after = others + proposal.added
-  claim if is_right(before, address) {
-    (any range in after { range.covers(address) }) and every range in after {
-      if range.covers(address) { range.center == address.center }
-    }
-  }
-
-  claim if routing.deserved_verdict(before, address) == :agreeing {
-    routing.deserved_verdict(after, address) == :agreeing
-  }
-}
-
 fn count_claims(ranges: [Range], address: Address) -> Int {
   ranges.count(range => range.covers(address))
 }

@@ -71,7 +71,7 @@ fn compare(options: Options) -> Run {
 
   ignored = options.ignored()
   renamings = if options.aliases is some(file) {
-    load(file, text => aliases.read(text, ignored)).0
+    load(file, text => aliases.read(text, ignored))
   } else {
     Aliases()
   }

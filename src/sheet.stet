@@ -93,7 +93,7 @@ fn open(text: Str, columns: [Text]) -> Reader {
   Reader { rows, names }
 }
 
-pub fn is_used(heading: Str, columns: [Text]) -> Bool { heading == "town" or columns.has(heading) }
+fn is_used(heading: Str, columns: [Text]) -> Bool { heading == "town" or columns.has(heading) }
 
 // Returns the name that `--ignore` knows a column by. That list can't hold a blank or a comma.
 fn column_name(reader: Reader, at: Int) -> Text {

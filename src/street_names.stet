@@ -127,15 +127,10 @@ fn read_word(word: Str, keep_letter: Bool) -> Word {
   Word { direction, text: if keep_letter and word.size == 1 { word } else { "" } }
 }
 
-pub fn name_of(words: [Text]) -> StreetName {
+fn name_of(words: [Text]) -> StreetName {
   claim result.words.size == words.size
   claim every at, word in words { result.words[at].direction == direction_of(word) }
 
   keep_letter = may_be_lettered(words)
   StreetName { words: words.map(word => read_word(word, keep_letter)) }
-}
-
-// Names are only equal if they have the same directions in the same places.
-pub proof fn directions_keep_streets_apart(a: [Text], b: [Text]) {
-  claim if name_of(a) == name_of(b) { have_same_directions(a, b) }
 }
