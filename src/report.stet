@@ -59,32 +59,42 @@ const headings = Finding {
   fix: "fix",
 }
 
-// format_table replaces or drops some characters, so any but plain ASCII are measured as it shows
-// them.
-fn shown_width(cell: Str) -> Int {
-  if cell.bytes.all(byte => byte is ' '..='~') { return cell.size }
-  unicode.display_width(unicode.format_table([[cell]], []).trim_suffix("\n"))
+// Returns the cell as format_table would show it, with nothing that a terminal would act on.
+fn printable(take cell: Text) -> Text {
+  if not cell.chars.any(c => c.is_unsafe_to_print()) { return cell }
+  unicode.format_table([[cell]], []).trim_suffix("\n")
 }
 
-// In a long list, crowded lines pad "routed to" to one width, and the rest to a narrower one.
-// format_table gives a column just one width, so it gets that and "fix" as one cell.
-fn findings_table(take lines: List<Finding>, is_long: Bool) -> Text {
-  var full_width = 0, usual_width = 0
+// These are in columns of the screen. "fix" comes last, so it isn't padded.
+data Widths { line: Int = 0, address: Int = 0, county_says: Int = 0, routed_to: Int = 0 }
+
+fn Finding.padded_to(self, widths: Widths) -> Text {
+  line = unicode.pad_start(@line, widths.line)
+  address = unicode.pad_end(@address, widths.address)
+  county_says = unicode.pad_end(@county_says, widths.county_says)
+  "{line}  {address}  {county_says}  {unicode.pad_end(@routed_to, widths.routed_to)}  {@fix}\n"
+}
+
+// In a long list, crowded lines stick out, and don't widen the others' "routed to". format_table
+// can't give one column two widths.
+fn findings_table(lines: [Finding], is_long: Bool) -> Text {
+  var full = Widths {}, uncrowded_width = 0
   for finding in lines {
-    width = shown_width(finding.routed_to)
-    full_width = max(full_width, width)
-    if not finding.is_crowded { usual_width = max(usual_width, width) }
+    full.line = max(full.line, finding.line.size)
+    full.address = max(full.address, unicode.display_width(finding.address))
+    full.county_says = max(full.county_says, unicode.display_width(finding.county_says))
+    width = unicode.display_width(finding.routed_to)
+    full.routed_to = max(full.routed_to, width)
+    if not finding.is_crowded { uncrowded_width = max(uncrowded_width, width) }
   }
 
-  var rows = List<List<Text>>()
-  for finding in take lines {
-    Finding { line, address, county_says, routed_to, fix, is_crowded } = take finding
-    width = if is_long and not is_crowded { usual_width } else { full_width }
-    padding = " ".repeat(width - shown_width(routed_to))
-    rows.push([line, address, county_says, "{routed_to}{padding}  {fix}"])
+  usual = if is_long { Widths { ..full, routed_to: uncrowded_width } } else { full }
+  var out = ""
+  for finding in lines {
+    out += finding.padded_to(if finding.is_crowded { full } else { usual })
   }
 
-  unicode.format_table(rows, [:right])
+  out
 }
 
 fn findings(comparison: Comparison, verdict: Verdict) -> Text {
@@ -94,9 +104,9 @@ fn findings(comparison: Comparison, verdict: Verdict) -> Text {
     claims = comparison.routes.claims_on(address)
     lines.push(Finding {
       line: "{address.line}",
-      address: address.label,
-      county_says: address.center,
-      routed_to: routed_to(claims, max_named_rows),
+      address: printable(address.label),
+      county_says: printable(address.center),
+      routed_to: printable(routed_to(claims, max_named_rows)),
       fix: next_step(comparison.draft.remedies[at]),
       is_crowded: claims.size > max_named_rows,
     })

@@ -64,3 +64,11 @@ test "the fixes line up, however wide a center's name is on the screen" {
   lines = findings(Comparison(ranges, [address(1, "B"), address(3, "B")]), :misrouted).lines()
   expect unicode.display_width(lines[3]) == unicode.display_width(lines[4])
 }
+
+test "a list of addresses shows each character as the report's other tables do" {
+  for code in 0..0x110000 {
+    character = Char.of(u32(code)) else continue
+    cell = "a{character}b"
+    expect printable(cell) + "\n" == unicode.format_table([[cell]], [])
+  }
+}
