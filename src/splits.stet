@@ -3,7 +3,7 @@
 // of them, cuts the ranges at their ends, and joins the pieces that have one center.
 import ./held_numbers { around_held, held_ranges, is_held_on_one_side, keeps_held }
 import ./pieces { cut_all, join_neighbors, parts_on }
-import ./routing { Range, Side, has_number, has_under_current_name, loses_no_number, sends_to }
+import ./routing { Range, Side, loses_no_number, sends_to }
 import ./streets { Point, Street }
 import ./stretches { Stretch, gives, is_called_for, stretches_on }
 
@@ -38,43 +38,36 @@ pub fn redraw(group: [Range], street: Street) -> List<Range> {
   if not points.any(point => needs_redrawing(group, point)) { return group }
 
   held = held_ranges(group, street.ranges)
-  on_odd = stretches_on(:odd, parts_on(:odd, group), points, street)
-  on_even = stretches_on(:even, parts_on(:even, group), points, street)
-  apart = redraw_side(group, on_odd, held, :odd) + redraw_side(group, on_even, held, :even)
+  (odd, even) = (parts_on(:odd, group), parts_on(:even, group))
+  apart = redraw_side(:odd, odd, stretches_on(:odd, odd, points, street), held)
+    + redraw_side(:even, even, stretches_on(:even, even, points, street), held)
 
   // A row for one side can't become a range for both, which would take the numbers across the road.
   if group.any(range => range.side != :both) { return apart }
 
-  // To go around numbers that are held on just one side, it would take a range for each number.
-  on_both = stretches_on(:both, parts_on(:both, group), points, street)
-  if on_both.any(stretch => is_held_on_one_side(stretch, held)) { return apart }
+  // Ranges for both sides could only go around numbers held on just one side a number at a time.
+  stretches = stretches_on(:both, group, points, street)
+  if stretches.any(stretch => is_held_on_one_side(stretch, held)) { return apart }
 
   // Where a boundary runs down the middle of a road, taking each side alone needs fewer ranges.
-  together = redraw_side(group, on_both, held, :both)
+  together = redraw_side(:both, group, stretches, held)
   if apart.size < together.size { apart } else { together }
 }
 
-fn redraw_side(group: [Range], stretches: [Stretch], held: [Range], side: Side) -> List<Range> {
-  proved require side != :both or every range in group { range.side == :both }
+// `parts` are a group's ranges, cut down to `side`.
+fn redraw_side(side: Side, parts: [Range], stretches: [Stretch], held: [Range]) -> List<Range> {
+  proved require every part in parts { part.side == side }
   claim every piece in result { piece.has_its_ends() and piece.side == side }
   claim every number: Int {
     every center: Text {
-      if sends_to(result, number, center) and not sends_to(group, number, center) {
+      if sends_to(result, number, center) and not sends_to(parts, number, center) {
         gives(stretches, number, center)
       }
     }
   }
 
-  claim keeps_held(held, group, result)
-  claim every number: Int {
-    if side.has(number) and has_number(group, number) { has_number(result, number) }
-  }
+  claim keeps_held(held, parts, result)
+  claim loses_no_number(parts, result)
 
-  claim every number: Int {
-    if side.has(number) and has_under_current_name(group, number) {
-      has_under_current_name(result, number)
-    }
-  }
-
-  join_neighbors(cut_all(parts_on(side, group), around_held(stretches, held, side)))
+  join_neighbors(cut_all(parts, around_held(stretches, held, side)))
 }

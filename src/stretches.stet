@@ -89,7 +89,7 @@ pub spec fn is_called_for(number: Int, center: Str, side: Side, street: Street) 
 
 // Returns what the center has a claim to in this stretch: its points, the numbers that it has in
 // `parts`, and the road that has passed to it. `parts` are a group's ranges, cut down to `side`.
-pub fn Stretch.where_justified(self, side: Side, parts: [Range], street: Street) -> List<Stretch> {
+fn Stretch.where_justified(self, side: Side, parts: [Range], street: Street) -> List<Stretch> {
   proved require every part in parts { part.side == side or part.side == :both }
   claim every stretch in result { stretch.center == @center }
   claim every number: Int {
@@ -121,7 +121,7 @@ pub fn Stretch.where_justified(self, side: Side, parts: [Range], street: Street)
 
 // Returns the numbers that a run of points with one center may take. Those are its own, and any on
 // either side that the same center already claims, so that an overlap ends at one boundary.
-fn reach(parts: [Range], run: [Point]) -> (Int, Int) {
+fn reach(parts: [Range], run: [Point]) -> Span {
   first = run[0].number
   last = run[run.size - 1].number
   var low: Int = first, high: Int = last
