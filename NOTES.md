@@ -60,10 +60,7 @@ Neither SPEC.md nor README.md gives these.
   every town are a chain even if each town in the files overrides one of them.
 
 ### Splits and trims
-- An address is claimed twice even if both ranges name the same center. If that center is the county's,
-  edits treat the address as already right.
-- If the county gives one house number two centers, as for 12A and 12B, edits leave that number's
-  centers alone, and the report leaves it for a person.
+- If the county gives one house number two centers, edits leave that number's centers alone.
 - Ranges that claim the same address are redrawn in one edit. Overlaps are only reported where the
   county has an address.
 - Every address on the street counts as a neighbor for rule 9, even if the edit has no row for it.
@@ -73,7 +70,6 @@ Neither SPEC.md nor README.md gives these.
   moves on both sides meets several numbers that are held on just one, the sides are redrawn apart, and
   each moves only between its own addresses. So another row's 41-49 odd parts the sides, and its 41-41
   doesn't.
-- A number that has two centers already can move, even if that gives it a third.
 
 ### Stubs and extensions
 - Stubs move after a row is split, and before extensions are drafted. So if the sides were redrawn

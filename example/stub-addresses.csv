@@ -1,0 +1,3 @@
+number,street,center
+105,Mill Road,Harbor
+391,Mill Road,Harbor
